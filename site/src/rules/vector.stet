@@ -1,0 +1,11 @@
+// A position or a velocity in the plane, with y pointing up.
+pub data Vector { x: F64 = 0.0, y: F64 = 0.0 }
+pub Vector is vector
+
+pub fn Vector.dot(self, other: Vector) -> F64 { @x * other.x + @y * other.y }
+pub fn Vector.length(self) -> F64 { @dot(self).sqrt() }
+
+// The point that's this fraction of the way to another.
+pub fn Vector.toward(self, other: Vector, fraction: F64) -> Vector {
+  self + (other - self) * fraction
+}
