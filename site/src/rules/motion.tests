@@ -1,16 +1,6 @@
 import math { tau }
+import ./helpers { after, body }
 import ./sky { Star }
-
-fn body(mass: F64, x: F64, y: F64, vx: F64 = 0.0, vy: F64 = 0.0) -> Body {
-  Body { mass, position: Vector { x, y }, velocity: Vector { x: vx, y: vy } }
-}
-
-// The first sky that's at least this old.
-fn after(start: Sky, years: F64) -> Sky {
-  var sky = start
-  while sky.years < years { sky = step(sky, start.energy()) }
-  sky
-}
 
 test "two Suns that are 10 AU apart go round in the time that Kepler's third law gives" {
   period = (1000.0 / 2.0).sqrt()

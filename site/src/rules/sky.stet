@@ -7,12 +7,6 @@ pub const gravity = 4.0 * pi * pi
 // Red and gold begin as the pair, and blue is the newcomer.
 pub type Star = red | gold | blue
 
-pub table Star.others(self) -> (Star, Star) {
-  :red  => (:gold, :blue)
-  :gold => (:red, :blue)
-  :blue => (:red, :gold)
-}
-
 pub data Body { mass: F64, position: Vector, velocity: Vector }
 
 fn Body.kinetic_energy(self) -> F64 { 0.5 * @mass * @velocity.dot(@velocity) }
@@ -36,6 +30,16 @@ pub fn Sky.body(self, star: Star) -> Body {
     :blue => @blue
   }
 }
+
+pub fn Sky.others(self, star: Star) -> (Body, Body) {
+  match star {
+    :red => (@gold, @blue)
+    :gold => (@red, @blue)
+    :blue => (@red, @gold)
+  }
+}
+
+pub fn Sky.mass(self) -> F64 { @red.mass + @gold.mass + @blue.mass }
 
 pub fn Sky.kinetic_energy(self) -> F64 {
   @red.kinetic_energy() + @gold.kinetic_energy() + @blue.kinetic_energy()
