@@ -1,4 +1,5 @@
 // Three stars under Newton's gravity. Lengths are in AU, times in years and masses in Suns.
+import json { Json }
 import math { pi }
 import ./vector { Vector }
 
@@ -6,6 +7,7 @@ pub const gravity = 4.0 * pi * pi
 
 // Red and gold begin as the pair, and blue is the newcomer.
 pub type Star = red | gold | blue
+pub Star is Json
 
 pub data Body { mass: F64, position: Vector, velocity: Vector }
 
@@ -19,6 +21,10 @@ pub fn Body.joined(self, other: Body) -> Body {
     position: @position.toward(other.position, other.mass / mass),
     velocity: @velocity.toward(other.velocity, other.mass / mass),
   }
+}
+
+pub fn Body.seen_from(self, other: Body) -> Body {
+  Body { mass: @mass, position: @position - other.position, velocity: @velocity - other.velocity }
 }
 
 pub data Sky { red: Body, gold: Body, blue: Body, years: F64 = 0.0 }

@@ -2,6 +2,11 @@
 pub data Vector { x: F64 = 0.0, y: F64 = 0.0 }
 pub Vector is vector
 
+// The vector of length 1 that points this far counterclockwise from the x axis.
+pub fn Vector.at_degrees(degrees: F64) -> Vector {
+  Vector { x: degrees.to_radians().cos(), y: degrees.to_radians().sin() }
+}
+
 pub fn Vector.dot(self, other: Vector) -> F64 { @x * other.x + @y * other.y }
 pub fn Vector.length(self) -> F64 { @dot(self).sqrt() }
 

@@ -1,4 +1,5 @@
 // The referee, who says when an encounter is over and who left with whom.
+import json { Json }
 import ./sky { Body, Sky, Star, gravity }
 
 // Nobody has left until they're further away than this, in AU.
@@ -8,6 +9,8 @@ pub type Outcome =
   | pair(leaver: Star)  // The other two are the pair.
   | scattered
   | undecided
+
+pub Outcome is Json
 
 // The energy of two bodies' orbit round each other, for each unit of reduced mass.
 fn orbit_energy(a: Body, b: Body) -> F64 {
