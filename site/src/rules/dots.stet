@@ -1,0 +1,70 @@
+// What throws leave behind: one dot each, which holds all that it takes to see the throw again.
+import json { Json }
+import ./aim { Aim }
+import ./couple { Couple }
+import ./encounter { Encounter, Ending }
+
+// A dot comes only from a real throw, or from reading back one that was saved.
+pub type Dot { pub readonly couple: Couple, pub readonly aim: Aim, pub readonly ending: Ending }
+pub Dot is Json
+
+pub fn Dot.thrown(couple: Couple, aim: Aim) -> Dot {
+  claim result.couple == couple and result.aim == aim
+  claim identical(result.ending, Encounter(couple, aim).ending())
+
+  Dot { couple, aim, ending: Encounter(couple, aim).ending() }
+}
+
+pub fn Dot.replay(self) -> Encounter { Encounter(@couple, @aim) }
+
+// A dot replays the very encounter that made it, step for step, and ends as it says.
+pub proof fn a_dot_replays_its_throw(couple: Couple, aim: Aim) {
+  dot = Dot.thrown(couple, aim)
+  claim identical(dot.replay(), Encounter(couple, aim))
+  claim identical(dot.replay().ending(), dot.ending)
+}
+
+pub fn throw_each(couple: Couple, aims: [Aim]) -> List<Dot> {
+  claim result.size == aims.size
+  claim every i in 0..aims.size { identical(result[i], Dot.thrown(couple, aims[i])) }
+
+  aims.map(aim => Dot.thrown(couple, aim))
+}
+
+// The player aims one throw at a time, and a survey makes many at once.
+pub type Thrower = player | survey
+pub Thrower is Json
+
+// Throws that are made, and saved, together.
+pub data Volley { thrower: Thrower, time: Moment, dots: List<Dot> }
+pub Volley is Json
+
+fn Volley.dots_for(self, couple: Couple) -> List<Dot> { @dots.filter(dot => dot.couple == couple) }
+
+// The dots on one couple's map.
+pub fn dots_of(volleys: [Volley], couple: Couple) -> List<Dot> {
+  volleys.flat_map(volley => volley.dots_for(couple))
+}
+
+// A throw adds its own dot to its own couple's map, and changes nothing else on any map. That's so
+// even if the same aim has been thrown before.
+pub proof fn a_throw_adds_one_dot(before: [Volley], after: [Volley], volley: Volley, dot: Dot) {
+  require identical(after, before + [volley]) and identical(volley.dots, [dot])
+  claim identical(dots_of(after, dot.couple), dots_of(before, dot.couple) + [dot])
+  claim every other: Couple {
+    other == dot.couple or identical(dots_of(after, other), dots_of(before, other))
+  }
+}
+
+// The same goes for each of a survey's throws.
+pub proof fn a_survey_adds_one_dot_each(
+  before: [Volley],
+  after: [Volley],
+  volley: Volley,
+  couple: Couple,
+  aims: [Aim],
+) {
+  require identical(after, before + [volley]) and identical(volley.dots, throw_each(couple, aims))
+  claim identical(dots_of(after, couple), dots_of(before, couple) + volley.dots)
+  claim dots_of(after, couple).size == dots_of(before, couple).size + aims.size
+}
