@@ -1,0 +1,126 @@
+// An encounter as it's shown. The whole of it is worked out first, so the frame rate, pauses and
+// rewinding can't change what happens.
+import ./camera { Region, aiming_region }
+import ./encounter { Encounter, Ending }
+import ./motion { step }
+import ./sky { Body, Sky }
+import ./vector { Vector }
+
+// A sky, and how many seconds into the film it's shown.
+pub data Frame { seconds: F64, sky: Sky }
+
+pub type Film {
+  pub readonly frames: List<Frame>,
+  pub readonly ending: Ending,
+  pub readonly verdict_seconds: F64,  // After this the stars fly on a little, to say goodbye.
+  shots: List<Region> = [],  // What the camera looks at, for each `shot_seconds` of the film.
+  whole_dance: Region = aiming_region,
+}
+
+const steps_per_second = 40.0
+const shot_seconds = 0.6
+const closest_view = 16.0
+
+pub fn Film.new(encounter: Encounter) -> Film {
+  var frames = List<Frame>()
+  for sky in encounter.earlier { add_frame(edit frames, sky) }
+  add_frame(edit frames, encounter.last)
+  verdict_seconds = frames[frames.size - 1].seconds
+  if encounter.outcome is not :undecided { add_goodbye(edit frames, encounter.last) }
+
+  var film = Film { frames, ending: encounter.ending(), verdict_seconds }
+  shot_count = (film.seconds() / shot_seconds).to_int_clamped(low: 0) + 3
+  film.shots = List.filled_by(shot_count, i => {
+    film.region_between(F64(i - 2) * shot_seconds, F64(i + 1) * shot_seconds)
+  })
+
+  film.whole_dance = film.region_between(0.0, film.seconds())
+  film
+}
+
+fn add_frame(edit frames: List<Frame>, sky: Sky) {
+  seconds = if frames.last() is some(last) { last.seconds + pause_after(last, sky) } else { 0.0 }
+  frames.push(Frame { seconds, sky })
+}
+
+// Steps are short while stars are close, so giving each some time of its own slows the close
+// passes down. The film hurries while a star is far out, and as it grows long.
+fn pause_after(frame: Frame, next: Sky) -> F64 {
+  weight = 0.6 + min(next.years - frame.sky.years, 1.0) * 1.3
+  hurry = max(1.0, spread(next) / 60.0).powi(2) * (1.0 + frame.seconds / 15.0)
+  weight / (steps_per_second * hurry)
+}
+
+fn spread(sky: Sky) -> F64 {
+  (red, gold, blue) = (sky.red.position, sky.gold.position, sky.blue.position)
+  max((red - gold).length(), max((gold - blue).length(), (blue - red).length()))
+}
+
+// The goodbye always lasts two seconds, and slows to a stop.
+fn add_goodbye(edit frames: List<Frame>, last: Sky) {
+  var skies: List<Sky> = [step(last, last.energy())]
+  while skies.size < 300 and spread(skies[skies.size - 1]) < 1.7 * spread(last) {
+    skies.push(step(skies[skies.size - 1], last.energy()))
+  }
+
+  start = frames[frames.size - 1].seconds
+  for i, sky in skies {
+    left = 1.0 - F64(i + 1) / F64(skies.size)
+    frames.push(Frame { seconds: start + 2.0 * (1.0 - left.sqrt()), sky })
+  }
+}
+
+pub fn Film.seconds(self) -> F64 { @frames[@frames.size - 1].seconds }
+
+// The position of the latest frame that has been reached by this time.
+pub fn Film.index_at(self, seconds: F64) -> Int {
+  max(0, @frames.partition_point(frame => frame.seconds <= seconds) - 1)
+}
+
+pub fn Film.sky_at(self, seconds: F64) -> Sky {
+  index = @index_at(seconds)
+  before = @frames[index]
+  after = @frames.get(index + 1) else return before.sky
+  fraction = (seconds - before.seconds) / (after.seconds - before.seconds)
+  Sky {
+    red: between(before.sky.red, after.sky.red, fraction),
+    gold: between(before.sky.gold, after.sky.gold, fraction),
+    blue: between(before.sky.blue, after.sky.blue, fraction),
+    years: before.sky.years + (after.sky.years - before.sky.years) * fraction,
+  }
+}
+
+fn between(before: Body, after: Body, fraction: F64) -> Body {
+  Body { ..before, position: before.position.toward(after.position, fraction) }
+}
+
+// What the clock reads. It stops at the verdict.
+pub fn Film.years_at(self, seconds: F64) -> Int {
+  min(@sky_at(seconds).years.round().to_int_clamped(), @ending.years)
+}
+
+fn Film.region_between(self, from: F64, to: F64) -> Region {
+  var region = Region.around(Vector {}, closest_view)
+  for frame in @frames[@index_at(from)..min(@index_at(to) + 2, @frames.size)] {
+    region = region.holding(frame.sky)
+  }
+
+  region
+}
+
+// The camera glides along a spline through three shots, each of which holds the stars at this time.
+// It sets out from the aiming view, and at the end pulls back to show every trail.
+pub fn Film.region_at(self, seconds: F64) -> Region {
+  index = (seconds / shot_seconds).to_int_clamped(0, @shots.size - 3)
+  fraction = seconds / shot_seconds - F64(index)
+  entering = @shots[index].toward(@shots[index + 1], 0.5 + fraction / 2.0)
+  leaving = @shots[index + 1].toward(@shots[index + 2], fraction / 2.0)
+  following = aiming_region.toward(entering.toward(leaving, fraction), ease(seconds / 1.2))
+  following.toward(@whole_dance, ease(1.0 - (@seconds() - seconds) / 1.8))
+}
+
+// Rises smoothly from 0 to 1.
+fn ease(progress: F64) -> F64 {
+  x = progress.clamp(0.0, 1.0)
+  x * x * (3.0 - 2.0 * x)
+}
