@@ -2,17 +2,17 @@
 import ./dots { Dot }
 import ./encounter { Ending }
 
-pub table Fate | label: Str   | color: Literal {
-  stole_red    | "Stole red"  | "#ff5468"
-  stole_gold   | "Stole gold" | "#ffc857"
-  tightened    | "Tightened"  | "#6fe3ff"
-  passed       | "Passed by"  | "#3f7de0"
-  loosened     | "Loosened"   | "#3a3fa8"
-  scattered    | "Scattered"  | "#d98cff"
-  undecided    | "Undecided"  | "#878c9c"
+pub table Fate | label: Str    | color: Literal {
+  stole_red    | "Stole red"   | "#ff5468"
+  stole_gold   | "Stole gold"  | "#ffc857"
+  tightened    | "Tightened"   | "#6fe3ff"
+  steady       | "Held steady" | "#3f7de0"
+  loosened     | "Loosened"    | "#3a3fa8"
+  scattered    | "Scattered"   | "#d98cff"
+  undecided    | "Undecided"   | "#878c9c"
 }
 
-// A couple that stays together has been passed by if its 10 AU orbit changes by 1 AU or less.
+// A couple that stays together has held steady if its 10 AU orbit changes by 1 AU or less.
 pub fn fate_of(ending: Ending) -> Fate {
   claim (result is :undecided) == (ending.outcome is :undecided)
   claim (result is :stole_red) == (ending.outcome is :pair(:gold))
@@ -24,7 +24,7 @@ pub fn fate_of(ending: Ending) -> Fate {
     :pair(:blue) => match ending.orbit_size {
       some(size) if size < 9.0 => :tightened
       some(size) if size > 11.0 => :loosened
-      else => :passed
+      else => :steady
     }
     :scattered => :scattered
     :undecided => :undecided

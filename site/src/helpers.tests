@@ -1,0 +1,41 @@
+import test_tabs { BrowserTab, css, open_tab }
+
+// Few frames a second make a film quick to test.
+pub fn open_page(address: Str = "/") -> BrowserTab {
+  tab = open_tab(address)
+  tab.set_frame_rate(5)
+  tab
+}
+
+pub fn aim_at(tab: BrowserTab, degrees: Str, speed: Str) {
+  tab.type("Aim in °", degrees)
+  tab.type("Speed in km/s", speed)
+  tab.focus("Throw")
+}
+
+pub fn shown_aim(tab: BrowserTab) -> (Text, Text) {
+  (tab.value("Aim in °"), tab.value("Speed in km/s"))
+}
+
+pub fn verdict(tab: BrowserTab) -> List<Text> { tab.texts(css(".verdict > *")) }
+
+pub const sky = css("#sky")
+
+// Where a point of space is on the stage while the player aims. The view is centered on x = -10,
+// and fits 80 AU into 88% of the width, and 52 AU into 74% of the height.
+pub fn on_sky(tab: BrowserTab, x: F64, y: F64) -> (F64, F64) {
+  box = tab.bounding_box(sky)
+  scale = min(box.width * 0.88 / 80.0, box.height * 0.74 / 52.0)
+  (box.width / 2.0 + (x + 10.0) * scale, box.height / 2.0 - y * scale)
+}
+
+pub fn point_at_sky(tab: BrowserTab, x: F64, y: F64) {
+  (across, down) = on_sky(tab, x, y)
+  tab.point_at(sky, across, down)
+}
+
+pub fn is_aimed_near(tab: BrowserTab, degrees: F64, speed: F64) -> Bool {
+  (shown_degrees, shown_speed) = shown_aim(tab)
+  (shown_degrees.to_float() else return false).is_near(degrees, 0.4)
+    and (shown_speed.to_float() else return false).is_near(speed, 0.1)
+}

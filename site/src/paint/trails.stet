@@ -1,0 +1,56 @@
+// An encounter's picture: each star's whole path so far, which glows where it's recent.
+import browser
+import ../rules/camera { Camera }
+import ../rules/film { Film, Frame }
+import ../rules/sky { Sky, Star }
+import ../rules/vector { Vector }
+import ./pen { Pen, line }
+import ./stars { paint_backdrop, paint_stars, tint }
+
+// The glow is drawn in this many layers, each of which starts this many frames after the last.
+const glow_layers = 9
+const frames_per_layer = 14
+
+pub fn paint_film(pen: Pen, size: Vector, film: Film, seconds: F64) {
+  camera = Camera.showing(film.region_at(seconds), size.x, size.y)
+  frames = film.frames[..film.index_at(seconds) + 1]
+  now = film.sky_at(seconds)
+  paint_backdrop(pen, camera)
+
+  pen.save()
+  pen.global_composite_operation = :lighter
+  pen.line_join = :round
+  for star in Star.all { paint_trail(pen, camera, frames, now, star) }
+  pen.restore()
+  paint_stars(pen, camera, now)
+}
+
+fn paint_trail(pen: Pen, camera: Camera, frames: [Frame], now: Sky, star: Star) {
+  // A line of one pixel is many times quicker to draw than a wider one, and this one can be long.
+  pen.line_width = 1.0 / min(window.device_pixel_ratio, 2.0)
+  pen.stroke_style = tint(star, 0.6)
+  line(pen, path(camera, frames, now, star))
+
+  for layer in 1..=glow_layers {
+    recent = path(camera, frames[max(0, frames.size - layer * frames_per_layer)..], now, star)
+    pen.line_width = 2.0
+    pen.stroke_style = tint(star, 0.11)
+    line(pen, recent)
+    pen.line_width = 16.0 - 1.3 * F64(layer)
+    pen.stroke_style = tint(star, 0.03)
+    line(pen, recent)
+  }
+}
+
+// A star's path on the screen, without the points that are too close together to see.
+fn path(camera: Camera, frames: [Frame], now: Sky, star: Star) -> List<Vector> {
+  var points = List<Vector>()
+  for frame in frames {
+    point = camera.pixel_of(frame.sky.body(star).position)
+    if points.last() is some(last) and (point - last).length() < 2.0 { continue }
+    points.push(point)
+  }
+
+  points.push(camera.pixel_of(now.body(star).position))
+  points
+}

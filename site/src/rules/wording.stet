@@ -1,0 +1,32 @@
+// How the page puts aims and endings into words.
+import ./aim { Aim }
+import ./encounter { Ending }
+import ./fate { Fate }
+
+pub fn aim_text(aim: Aim) -> Text {
+  "{aim.degrees().to_fixed(3)}° at {aim.km_per_second().to_fixed(3)} km/s"
+}
+
+pub fn years_text(years: Int) -> Text { "{years.with_commas()} years" }
+
+pub table headline(fate: Fate) -> Str {
+  :stole_red  => "You leave with the red star"
+  :stole_gold => "You leave with the gold star"
+  :tightened  => "You drove them closer together"
+  :steady     => "The couple holds steady"
+  :loosened   => "You loosened their hold"
+  :scattered  => "Everyone leaves alone"
+  :undecided  => "Undecided"
+}
+
+pub fn story(ending: Ending) -> Text {
+  years = years_text(ending.years)
+  orbit = "an orbit of {(ending.orbit_size else 0.0).to_fixed(1)} AU"
+  match ending.outcome {
+    :pair(:gold) => "Gold escapes after {years}. You and red share {orbit}."
+    :pair(:red) => "Red escapes after {years}. You and gold share {orbit}."
+    :pair(:blue) => "You escape after {years}. Red and gold, who began at 10 AU, share {orbit}."
+    :scattered => "After {years} all three are flying apart, and no two are bound."
+    :undecided => "The clock ran out at {years}, and no ending was certain yet."
+  }
+}

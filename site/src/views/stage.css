@@ -1,0 +1,29 @@
+.stage {
+  position: relative;
+  min-height: 20rem;
+  overflow: hidden;
+  border: 1px solid var(--line);
+  border-radius: var(--panel-radius);
+  background:
+    radial-gradient(70% 60% at 78% 18%, #2a1a4a55, transparent),
+    radial-gradient(70% 70% at 15% 90%, #0c2c4a66, transparent),
+    #05060f;
+}
+
+canvas { position: absolute; inset: 0; width: 100%; height: 100%; }
+canvas.aiming { cursor: crosshair; touch-action: none; }
+
+.clock, .caption { position: absolute; pointer-events: none; }
+.clock { top: 0.9rem; left: 1rem; width: 10.5rem; color: var(--muted-foreground); font-variant-numeric: tabular-nums; }
+.clock strong { color: var(--foreground); }
+.track { height: 2px; margin-top: 0.3rem; background: var(--line); }
+.track div { height: 100%; background: var(--foreground); }
+
+.caption { inset: auto 0 0; padding: 1.2rem 1rem 0.8rem; text-align: center; background: linear-gradient(transparent, #05060fcc); }
+.caption p { color: var(--muted-foreground); text-wrap: balance; }
+.verdict { animation: rise 0.5s ease-out; }
+.verdict h2 { font: 1.5rem/1.3 var(--font-heading); }
+.verdict .swatch { margin-right: 0.55rem; vertical-align: 0.15em; }
+
+@keyframes rise { from { opacity: 0; translate: 0 0.5rem; } }
+@media (prefers-reduced-motion: reduce) { .verdict { animation: none; } }

@@ -1,0 +1,74 @@
+// The sky, with the clock and the verdict over it.
+import browser
+import ../game
+import ../paint/aiming { paint_aiming }
+import ../paint/pen { fresh_pen, size_of }
+import ../paint/trails { paint_film }
+import ../rules/encounter { Ending, clock_years }
+import ../rules/fate { fate_of }
+import ../rules/vector { Vector }
+import ../rules/wording { headline, story }
+import ../sling
+
+var size: Vector? = none
+
+fn watch_size(canvas: HTMLCanvasElement) {
+  ResizeObserver(_ => @size = size_of(canvas)).observe(canvas)
+}
+
+task paint {
+  restart on @size, game.couple, game.aim, game.seconds, game.film is none
+
+  await next_draw()
+  pixels = @size else return
+  pen = fresh_pen(document.element("canvas#sky"), pixels) else return
+  match game.film {
+    some(film) => paint_film(pen, pixels, film, game.seconds)
+    none => paint_aiming(pen, pixels, game.couple, game.aim)
+  }
+}
+
+pub view Stage() {
+  <div class="stage">
+    <canvas
+      id="sky"
+      role="img"
+      aria-label="The three stars"
+      class.aiming={sling.can_aim}
+      on.mount={watch_size(element)}
+      on.pointerdown={sling.press(event)}
+      on.pointermove={sling.move(event)}
+      on.pointerup={sling.release(event)}
+      on.pointercancel={sling.cancel()}
+    ></canvas>
+    if game.film is some(film) { <YearClock years={film.years_at(game.seconds)}/> }
+    <div class="caption" role="status">
+      match game.film {
+        some(film) if game.has_verdict => <Verdict ending={film.ending}/>
+        some(_) => {}
+        none if sling.is_drawn => <p>"Let go to throw, or press Esc to think again."</p>
+        none => <p>"Drag across the sky to aim the blue star, and let go to throw it."</p>
+      }
+    </div>
+  </div>
+}
+
+view YearClock(years: Int) {
+  <div class="clock">
+    <p role="timer">
+      "Year "
+      <strong>{years.with_commas()}</strong>
+      " of {clock_years.to_int_clamped().with_commas()}"
+    </p>
+    <div class="track"><div style.width="{F64(years) / clock_years * 100.0}%"></div></div>
+  </div>
+}
+
+view Verdict(ending: Ending) {
+  live fate = fate_of(ending)
+
+  <div class="verdict">
+    <h2><span class="swatch" style.background-color={@fate.color}></span>{headline(@fate)}</h2>
+    <p>{story(ending)}</p>
+  </div>
+}
