@@ -1,3 +1,4 @@
+import widgets/tooltips
 import ./sling
 import ./views/controls { Controls }
 import ./views/stage { Stage }
@@ -13,5 +14,6 @@ view Page() {
         <Controls/>
       </section>
     </main>
+    <tooltips.Tooltips/>
   </div>
 }

@@ -11,6 +11,7 @@ pub var aim = Aim { angle: -13_000, speed: 3000 }
 pub var film: Frozen<Film>? = none
 pub var seconds = 0.0
 pub var is_playing = false
+pub var is_fast = false
 
 pub live has_verdict = @film is some(shown) and @seconds >= shown.verdict_seconds
 
@@ -36,13 +37,27 @@ task play {
     now = await Window.next_frame()
 
     // A hidden tab gets no frames, so a long gap counts as a short one.
-    seek(@seconds + min(now - last_frame, 250.0) / 1000.0)
+    passed = min(now - last_frame, 250.0) / 1000.0
+    seek(@seconds + passed * if @is_fast { 4.0 } else { 1.0 })
     last_frame = now
   }
 }
 
-fn seek(to: F64) {
+pub fn seek(to: F64) {
   length = @film?.seconds() else return
   @seconds = to.clamp(0.0, length)
   if @seconds == length { @is_playing = false }
 }
+
+// At the end of a film, this plays it again.
+pub fn play_or_pause() {
+  length = @film?.seconds() else return
+  if @seconds == length { @seconds = 0.0 }
+  @is_playing = not @is_playing
+}
+
+pub fn skip_to_end() { seek(F64.max_value()) }
+
+pub fn toggle_fast() { @is_fast = not @is_fast }
+
+pub fn aim_again() { set_aim(@aim) }

@@ -35,7 +35,7 @@ pub fn press(event: PointerEvent) {
     was_aiming: game.film is none,
   }
 
-  game.set_aim(game.aim)
+  game.aim_again()
 }
 
 // If a key has started an encounter during the drag, that was the throw, and the drag is over.

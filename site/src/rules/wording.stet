@@ -2,6 +2,8 @@
 import ./aim { Aim }
 import ./encounter { Ending }
 import ./fate { Fate }
+import ./sky { Sky, Star }
+import ./verdict { is_pair_bound, orbit_size }
 
 pub fn aim_text(aim: Aim) -> Text {
   "{aim.degrees().to_fixed(3)}° at {aim.km_per_second().to_fixed(3)} km/s"
@@ -29,4 +31,29 @@ pub fn story(ending: Ending) -> Text {
     :scattered => "After {years} all three are flying apart, and no two are bound."
     :undecided => "The clock ran out at {years}, and no ending was certain yet."
   }
+}
+
+table name_of(star: Star) -> Str {
+  :red  => "Red"
+  :gold => "Gold"
+  :blue => "Your star"
+}
+
+// What's happening before the verdict. It promises nothing, since only the referee may.
+pub fn commentary(sky: Sky) -> Text {
+  for star in Star.all {
+    (a, b) = sky.others(star)
+    away = sky.body(star).seen_from(a.joined(b))
+    if not is_pair_bound(sky, star) or away.position.length() < 3.5 * orbit_size(sky, star) {
+      continue
+    }
+
+    if away.position.dot(away.velocity) < 0.0 {
+      return "{name_of(star)} is falling toward the other two."
+    }
+
+    return "{name_of(star)} is heading out, but isn't clearly escaping."
+  }
+
+  "Anyone could leave with anyone."
 }

@@ -7,8 +7,9 @@ import ../paint/trails { paint_film }
 import ../rules/encounter { Ending, clock_years }
 import ../rules/fate { fate_of }
 import ../rules/vector { Vector }
-import ../rules/wording { headline, story }
+import ../rules/wording { commentary, headline, story }
 import ../sling
+import ./playback { Playback }
 
 var size: Vector? = none
 
@@ -41,11 +42,14 @@ pub view Stage() {
       on.pointerup={sling.release(event)}
       on.pointercancel={sling.cancel()}
     ></canvas>
-    if game.film is some(film) { <YearClock years={film.years_at(game.seconds)}/> }
+    if game.film is some(film) {
+      <YearClock years={film.years_at(game.seconds)}/>
+      <Playback length={film.seconds()}/>
+    }
     <div class="caption" role="status">
       match game.film {
         some(film) if game.has_verdict => <Verdict ending={film.ending}/>
-        some(_) => {}
+        some(film) => <p aria-hidden="true">{commentary(film.sky_at(game.seconds))}</p>
         none if sling.is_drawn => <p>"Let go to throw, or press Esc to think again."</p>
         none => <p>"Drag across the sky to aim the blue star, and let go to throw it."</p>
       }

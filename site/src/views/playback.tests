@@ -1,0 +1,54 @@
+import test_tabs { BrowserTab, css, role, wait }
+import ../helpers { aim_at, open_page, verdict }
+
+with test_tabs
+
+// The rules' own tests run natively, and give this chaotic throw the same ending.
+const long_story = "Gold escapes after 2,478 years. You and red share an orbit of 8.3 AU."
+
+fn start_long_dance() -> BrowserTab {
+  tab = open_page()
+  aim_at(tab, "-30", "2")
+  tab.click("Throw")
+  tab
+}
+
+fn clock(tab: BrowserTab) -> Text { tab.texts(role(:timer)).join("") }
+
+test "pausing stops the clock, and playing starts it again" {
+  tab = start_long_dance()
+  wait(1s)
+  tab.click("Pause")
+  paused_at = clock(tab)
+  wait(2s)
+  expect clock(tab) == paused_at and paused_at != "Year 0 of 3,000"
+  tab.click("Play")
+  wait(1s)
+  expect clock(tab) != paused_at
+}
+
+test "the ending is the same whether it's hurried to, skipped to or slid to" {
+  set_time_limit(120s)
+  tab = start_long_dance()
+  match each("hurry", "skip", "slide") {
+    "hurry" => {
+      tab.click("Four times as fast")
+      wait(13s)
+    }
+    "skip" => tab.click("Skip to the end")
+    else => tab.type("Place in the encounter", "1000")
+  }
+
+  expect verdict(tab).last() == long_story
+  expect clock(tab) == "Year 2,478 of 3,000"
+}
+
+test "watching again starts from the launch, with no verdict yet" {
+  tab = start_long_dance()
+  tab.click("Skip to the end")
+  tab.click("Watch again")
+  expect clock(tab) == "Year 0 of 3,000" and verdict(tab) == []
+  expect tab.texts(css(".caption")) == ["Your star is falling toward the other two."]
+  tab.click("Aim again")
+  expect tab.count(role(:timer)) == 0
+}
