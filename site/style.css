@@ -16,7 +16,18 @@ body { background: none; }
 .page { display: grid; grid-template-rows: auto 1fr; gap: 0.75rem; min-height: 100dvh; padding: 0.75rem 1.25rem 1rem; background: none; }
 .page > header { display: flex; flex-wrap: wrap; gap: 0.5rem 1.5rem; align-items: center; }
 .page h1 { font: italic 1.7rem/1.2 var(--font-heading); letter-spacing: 0; }
-.page main { display: grid; gap: 1.25rem; }
+.page main { display: grid; grid-template-columns: minmax(0, 1fr) clamp(21rem, min(33vw, 55dvh), 38rem); gap: 1.25rem; }
 .floor { display: grid; grid-template: 1fr / minmax(0, 1fr); gap: 0.75rem; }
+.side { display: flex; flex-direction: column; gap: 0.75rem; }
+
+.heading { display: flex; gap: 0.6rem; align-items: center; min-height: 1.75rem; }
+.heading h2 { font: 1.15rem/1.3 var(--font-heading); letter-spacing: 0; }
 
 .swatch { display: inline-block; flex: none; width: 0.7rem; height: 0.7rem; border-radius: 50%; }
+
+@media (max-width: 60rem) {
+  .page { padding-inline: 0.75rem; }
+  .page main { grid-template-columns: minmax(0, 1fr); }
+  .floor { grid-template-rows: min(105vw, 62dvh); }
+  .side { width: 100%; max-width: 38rem; margin-inline: auto; }
+}

@@ -2,6 +2,7 @@ import widgets/tooltips
 import ./sling
 import ./views/controls { Controls }
 import ./views/stage { Stage }
+import ./views/throws { Throws }
 
 view Page() {
   <div class="page dark" on.keydown.escape={sling.cancel()}>
@@ -13,6 +14,9 @@ view Page() {
         <Stage/>
         <Controls/>
       </section>
+      <aside class="side">
+        <Throws/>
+      </aside>
     </main>
     <tooltips.Tooltips/>
   </div>

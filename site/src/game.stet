@@ -1,7 +1,8 @@
 // The player's aim, and the encounter that's on the stage.
+import ./logbook
 import ./rules/aim { Aim }
 import ./rules/couple { Couple }
-import ./rules/encounter { Encounter }
+import ./rules/dots { Dot }
 import ./rules/film { Film }
 
 pub var couple = Couple.twins
@@ -15,16 +16,31 @@ pub var is_fast = false
 
 pub live has_verdict = @film is some(shown) and @seconds >= shown.verdict_seconds
 
+pub live dots = logbook.dots(@couple)
+pub live own_dots = logbook.own_dots(@couple)
+pub live throw_count = @dots.size + if logbook.dot_in_flight is none { 0 } else { 1 }
+
 pub fn set_aim(new_aim: Aim) {
+  logbook.tell_ending()
   @aim = new_aim
   @film = none
   @is_playing = false
 }
 
-pub fn throw() { show(Encounter(@couple, @aim)) }
+// The dot is added now, so that it's there however the film is interrupted.
+pub fn throw() {
+  claim logbook.add_throw.calls.size == 1
 
-fn show(encounter: Encounter) {
-  @film = Frozen.of(Film(encounter))
+  dot = Dot.thrown(@couple, @aim)
+  replay(dot)
+  logbook.add_throw(dot)
+}
+
+pub fn replay(dot: Dot) {
+  claim logbook.add_throw never called
+
+  set_aim(dot.aim)
+  @film = Frozen.of(Film(dot.replay()))
   @seconds = 0.0
   @is_playing = true
 }
@@ -46,6 +62,7 @@ task play {
 pub fn seek(to: F64) {
   length = @film?.seconds() else return
   @seconds = to.clamp(0.0, length)
+  if @has_verdict { logbook.tell_ending() }
   if @seconds == length { @is_playing = false }
 }
 

@@ -39,3 +39,11 @@ pub fn is_aimed_near(tab: BrowserTab, degrees: F64, speed: F64) -> Bool {
   (shown_degrees.to_float() else return false).is_near(degrees, 0.4)
     and (shown_speed.to_float() else return false).is_near(speed, 0.1)
 }
+
+pub fn throw_and_skip(tab: BrowserTab, degrees: Str, speed: Str) {
+  aim_at(tab, degrees, speed)
+  tab.click("Throw")
+  tab.click("Skip to the end")
+}
+
+pub fn listed_throws(tab: BrowserTab) -> List<Text> { tab.texts(css(".throws li")) }

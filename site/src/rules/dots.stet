@@ -35,8 +35,8 @@ pub fn throw_each(couple: Couple, aims: [Aim]) -> List<Dot> {
 pub type Thrower = player | survey
 pub Thrower is Json
 
-// Throws that are made, and saved, together.
-pub data Volley { thrower: Thrower, time: Moment, dots: List<Dot> }
+// Throws that are made, and saved, together. Later volleys have higher numbers.
+pub data Volley { thrower: Thrower, number: Int, dots: List<Dot> }
 pub Volley is Json
 
 fn Volley.dots_for(self, couple: Couple) -> List<Dot> { @dots.filter(dot => dot.couple == couple) }
