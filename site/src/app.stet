@@ -1,6 +1,7 @@
 import widgets/tooltips
 import ./sling
 import ./views/controls { Controls }
+import ./views/map { AimMap }
 import ./views/stage { Stage }
 import ./views/throws { Throws }
 
@@ -15,6 +16,7 @@ view Page() {
         <Controls/>
       </section>
       <aside class="side">
+        <AimMap/>
         <Throws/>
       </aside>
     </main>

@@ -1,11 +1,11 @@
 import test_tabs { role, wait }
-import ./helpers { aim_at, open_page, shown_aim, verdict }
+import ./helpers { type_aim, open_page, shown_aim, verdict }
 
 with test_tabs
 
 test "a throw plays out, and only then is its ending told" {
   tab = open_page()
-  aim_at(tab, "-4", "5")
+  type_aim(tab, "-4", "5")
   tab.click("Throw")
   wait(1s)
   expect verdict(tab) == []
@@ -19,7 +19,7 @@ test "a throw plays out, and only then is its ending told" {
 
 test "an encounter that outlasts the clock is undecided" {
   tab = open_page()
-  aim_at(tab, "-24", "2")
+  type_aim(tab, "-24", "2")
   tab.click("Throw")
   wait(10s)
   expect verdict(tab)
@@ -32,9 +32,9 @@ test "the sliders and the fields agree, and a wrong entry becomes an aim that's 
   tab.type("Aim", "12.5")
   tab.type("Speed", "7")
   expect shown_aim(tab) == ("12.500", "7.000")
-  aim_at(tab, "-500", "fast")
+  type_aim(tab, "-500", "fast")
   expect shown_aim(tab) == ("-36.000", "7.000")
   expect tab.value("Aim") == "-36"
-  aim_at(tab, "", "0")
+  type_aim(tab, "", "0")
   expect shown_aim(tab) == ("-36.000", "1.000")
 }

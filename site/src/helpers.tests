@@ -7,7 +7,7 @@ pub fn open_page(address: Str = "/") -> BrowserTab {
   tab
 }
 
-pub fn aim_at(tab: BrowserTab, degrees: Str, speed: Str) {
+pub fn type_aim(tab: BrowserTab, degrees: Str, speed: Str) {
   tab.type("Aim in °", degrees)
   tab.type("Speed in km/s", speed)
   tab.focus("Throw")
@@ -41,9 +41,30 @@ pub fn is_aimed_near(tab: BrowserTab, degrees: F64, speed: F64) -> Bool {
 }
 
 pub fn throw_and_skip(tab: BrowserTab, degrees: Str, speed: Str) {
-  aim_at(tab, degrees, speed)
+  type_aim(tab, degrees, speed)
   tab.click("Throw")
   tab.click("Skip to the end")
 }
 
 pub fn listed_throws(tab: BrowserTab) -> List<Text> { tab.texts(css(".throws li")) }
+
+pub const map = css("#map")
+
+// Where an aim is on the whole map, which spans 74.88 degrees and 18.72 km/s.
+pub fn on_map(tab: BrowserTab, degrees: F64, speed: F64) -> (F64, F64) {
+  size = tab.bounding_box(map).width
+  (size * (0.5 + degrees / 74.88), size * (0.5 - (speed - 10.0) / 18.72))
+}
+
+pub fn click_map(tab: BrowserTab, pixel: (F64, F64)) {
+  tab.point_at(map, pixel.0, pixel.1)
+  tab.pointer_down()
+  tab.pointer_up()
+}
+
+pub fn map_color(tab: BrowserTab, pixel: (F64, F64)) -> Text {
+  color = tab.color_at(map, pixel.0, pixel.1)
+  if color.a == 0 { "clear" } else { "#{color.r.hex(2)}{color.g.hex(2)}{color.b.hex(2)}" }
+}
+
+pub fn throw_count(tab: BrowserTab) -> Text { tab.texts(css("#throw-count")).join("") }

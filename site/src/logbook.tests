@@ -1,5 +1,5 @@
 import test_tabs { wait }
-import ./helpers { aim_at, listed_throws, open_page, shown_aim, throw_and_skip, verdict }
+import ./helpers { type_aim, listed_throws, open_page, shown_aim, throw_and_skip, verdict }
 
 with test_tabs
 
@@ -9,7 +9,7 @@ const stolen_gold = "Stole gold -4.000° at 12.000 km/s"
 test "a throw is listed at once, and its ending is kept quiet until the verdict" {
   tab = open_page()
   expect listed_throws(tab) == ["None yet. Each one will be here to watch again."]
-  aim_at(tab, "-4", "5")
+  type_aim(tab, "-4", "5")
   tab.click("Throw")
   wait(1s)
   expect listed_throws(tab) == ["Dancing… -4.000° at 5.000 km/s"]
@@ -19,7 +19,7 @@ test "a throw is listed at once, and its ending is kept quiet until the verdict"
 
 test "a throw that's cut short is still kept once, with its real ending" {
   tab = open_page()
-  aim_at(tab, "-4", "5")
+  type_aim(tab, "-4", "5")
   tab.click("Throw")
   wait(400ms)
   match each("aim again", "slider", "reload") {
@@ -34,7 +34,7 @@ test "a throw that's cut short is still kept once, with its real ending" {
 
 test "the same aim twice is two throws" {
   tab = open_page()
-  aim_at(tab, "-4", "5")
+  type_aim(tab, "-4", "5")
   tab.click("Throw")
   tab.click("Throw")
   tab.click("Skip to the end")
@@ -57,8 +57,8 @@ test "a throw replays as it first went, even after a reload, and a replay isn't 
 
 test "two tabs that throw at the same time keep both throws" {
   (one, other) = (open_page(), open_page())
-  aim_at(one, "-4", "5")
-  aim_at(other, "-4", "12")
+  type_aim(one, "-4", "5")
+  type_aim(other, "-4", "12")
   one.click("Throw")
   other.click("Throw")
   wait(9s)

@@ -1,5 +1,5 @@
 import test_tabs { BrowserTab, css, role, wait }
-import ../helpers { aim_at, open_page, verdict }
+import ../helpers { type_aim, open_page, verdict }
 
 with test_tabs
 
@@ -8,7 +8,7 @@ const long_story = "Gold escapes after 2,478 years. You and red share an orbit o
 
 fn start_long_dance() -> BrowserTab {
   tab = open_page()
-  aim_at(tab, "-30", "2")
+  type_aim(tab, "-30", "2")
   tab.click("Throw")
   tab
 }

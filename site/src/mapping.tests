@@ -1,0 +1,69 @@
+import test_tabs { css, wait }
+import ./helpers {
+  type_aim, click_map, is_aimed_near, map, map_color, on_map, open_page, shown_aim, throw_and_skip,
+  throw_count, verdict,
+}
+
+with test_tabs
+
+test "each throw's dot is at its aim, in its ending's color, and is counted in the legend" {
+  tab = open_page()
+  expect throw_count(tab) == "0 throws" and tab.count(css(".welcome")) == 1
+  throws = [
+    (-4.0, 5.0, "#ff5468"),
+    (-14.0, 5.0, "#ff5468"),
+    (-4.0, 12.0, "#ffc857"),
+    (-14.0, 12.0, "#6fe3ff"),
+    (30.0, 12.0, "#3f7de0"),
+    (10.0, 17.0, "#3a3fa8"),
+    (-10.0, 17.0, "#d98cff"),
+    (-24.0, 2.0, "#878c9c"),
+  ]
+  for (degrees, speed, _) in throws { throw_and_skip(tab, "{degrees}", "{speed}") }
+
+  for (degrees, speed, color) in throws {
+    expect map_color(tab, on_map(tab, degrees, speed)) == color
+  }
+
+  expect map_color(tab, on_map(tab, 14.0, 5.0)) == "clear"
+  expect throw_count(tab) == "8 throws" and tab.count(css(".welcome")) == 0
+  expect tab.texts(css(".legend li")) == [
+    "Stole red 2", "Stole gold 1", "Tightened 1", "Held steady 1", "Loosened 1", "Scattered 1",
+    "Undecided 1",
+  ]
+}
+
+test "a dot is a blank ring until its verdict" {
+  tab = open_page()
+  type_aim(tab, "-4", "5")
+  tab.click("Throw")
+  wait(1s)
+  expect throw_count(tab) == "1 throw" and tab.count(css(".in-flight")) == 1
+  expect map_color(tab, on_map(tab, -4.0, 5.0)) == "clear"
+  wait(8s)
+  expect throw_count(tab) == "1 throw" and tab.count(css(".in-flight")) == 0
+  expect map_color(tab, on_map(tab, -4.0, 5.0)) == "#ff5468"
+}
+
+test "a click near a dot replays exactly that throw, and adds nothing" {
+  tab = open_page()
+  throw_and_skip(tab, "-10.003", "2.007")
+  first_time = verdict(tab)
+  throw_and_skip(tab, "-4", "12")
+  (x, y) = on_map(tab, -10.0, 2.0)
+  click_map(tab, (x + 4.0, y - 3.0))
+  expect tab.texts(css(".readout"))[0].ends_with(" -10.003° at 2.007 km/s")
+  tab.click("Skip to the end")
+  expect verdict(tab) == first_time and shown_aim(tab) == ("-10.003", "2.007")
+  expect throw_count(tab) == "2 throws"
+}
+
+test "a click on an empty place aims there, and moves the crosshair" {
+  tab = open_page()
+  (x, y) = on_map(tab, 20.0, 15.0)
+  click_map(tab, (x, y))
+  expect is_aimed_near(tab, 20.0, 15.0) and throw_count(tab) == "0 throws"
+  (frame, crosshair) = (tab.bounding_box(map), tab.bounding_box(css(".crosshair")))
+  expect (crosshair.x + crosshair.width / 2.0 - frame.x).is_near(x, 1.5)
+  expect (crosshair.y + crosshair.height / 2.0 - frame.y).is_near(y, 1.5)
+}

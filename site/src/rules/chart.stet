@@ -1,0 +1,70 @@
+// Where aims lie on the map. Angles run from left to right, and speeds from bottom to top. A place
+// is a fraction of the map's frame each way, from its top left corner.
+import extra/zoomable/zoom { Zoom }
+import ./aim { Aim, fastest, slowest, widest_angle }
+import ./dots { Dot }
+import ./vector { Vector }
+
+// The whole map is a little larger than the range of aims, so that no dot is cut by its edge.
+const margin = 1.04
+pub const map_degrees = F64(2 * widest_angle) / 1000.0 * margin
+pub const map_speeds = F64(fastest - slowest) / 1000.0 * margin
+const middle_speed = F64(fastest + slowest) / 2000.0
+
+pub fn across_for(degrees: F64, zoom: Zoom) -> F64 {
+  0.5 + (0.5 + degrees / map_degrees - zoom.x) * zoom.scale
+}
+
+pub fn down_for(km_per_second: F64, zoom: Zoom) -> F64 {
+  0.5 + (0.5 - (km_per_second - middle_speed) / map_speeds - zoom.y) * zoom.scale
+}
+
+pub fn degrees_at(across: F64, zoom: Zoom) -> F64 {
+  (zoom.x - 0.5 + (across - 0.5) / zoom.scale) * map_degrees
+}
+
+pub fn speed_at(down: F64, zoom: Zoom) -> F64 {
+  middle_speed - (zoom.y - 0.5 + (down - 0.5) / zoom.scale) * map_speeds
+}
+
+pub fn place_of(aim: Aim, zoom: Zoom) -> Vector {
+  Vector { x: across_for(aim.degrees(), zoom), y: down_for(aim.km_per_second(), zoom) }
+}
+
+pub fn aim_at(place: Vector, zoom: Zoom) -> Aim {
+  Aim.near(degrees_at(place.x, zoom), speed_at(place.y, zoom))
+}
+
+pub fn is_in_frame(place: Vector) -> Bool { 0.0 <= place.x <= 1.0 and 0.0 <= place.y <= 1.0 }
+
+// The nearest dot in the frame that's within reach of a place.
+pub fn dot_near(dots: [Dot], place: Vector, reach: F64, zoom: Zoom) -> Dot? {
+  var nearest: Dot? = none, least = reach
+  for dot in dots {
+    its_place = place_of(dot.aim, zoom)
+    distance = (its_place - place).length()
+    if distance <= least and is_in_frame(its_place) { (nearest, least) = (some(dot), distance) }
+  }
+
+  nearest
+}
+
+// How far apart these places typically are. It's a median, so that one crowded patch doesn't make
+// every dot on the map small.
+pub fn typical_spacing(places: [Vector]) -> F64 {
+  var counts = [0; 64]
+  for place in places {
+    counts[(place.y * 8.0).to_int_clamped(0, 7) * 8 + (place.x * 8.0).to_int_clamped(0, 7)] += 1
+  }
+
+  1.0 / (8.0 * F64(max(counts.sorted()[32], 1)).sqrt())
+}
+
+// The round numbers from low to high, of which there are two to five.
+pub fn ticks(low: F64, high: F64) -> List<F64> {
+  unit = (10.0).powi(((high - low) / 5.0).log10().floor().to_int_clamped())
+  gap = unit * ([1.0, 2.0, 5.0].first_where(times => (high - low) / (unit * times) < 5.0) else 10.0)
+  first = (low / gap).ceil().to_int_clamped()
+  last = (high / gap).floor().to_int_clamped()
+  List.filled_by(last - first + 1, i => (F64(first + i) * gap).round_to(3))
+}

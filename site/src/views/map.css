@@ -1,0 +1,44 @@
+.map { display: grid; gap: 0.4rem; }
+.plot { display: grid; grid-template: "speeds frame" auto ". angles" 1.3rem / 2.2rem minmax(0, 1fr); }
+
+.speeds, .angles { position: relative; color: var(--muted-foreground); font-size: 0.78rem; line-height: 1; }
+.speeds { grid-area: speeds; }
+.speeds > * { position: absolute; right: 0.4rem; font-weight: normal; }
+.speeds span { translate: 0 -50%; }
+.angles { grid-area: angles; }
+.angles span { position: absolute; top: 0.35rem; translate: -50% 0; }
+
+.frame {
+  position: relative;
+  grid-area: frame;
+  aspect-ratio: 1;
+  overflow: hidden;
+  border-radius: 6px;
+  outline: 1px solid var(--line);
+  background: #05060f;
+}
+
+canvas { position: absolute; inset: 0; width: 100%; height: 100%; cursor: crosshair; }
+canvas.over-dot { cursor: pointer; }
+
+.marker, .welcome, .readout { position: absolute; pointer-events: none; }
+.marker { width: 14px; height: 14px; translate: -50% -50%; border-radius: 50%; }
+.hovered { border: 2px solid white; box-shadow: 0 0 0 2px #05060f; }
+.in-flight { border: 2px dashed white; background: #05060f; }
+
+/* Four ticks, which leave the dot between them in view. */
+.crosshair {
+  --ticks: white 8px, transparent 0 26px, white 0;
+  width: 34px;
+  height: 34px;
+  background:
+    linear-gradient(to right, var(--ticks)) center / 100% 2px no-repeat,
+    linear-gradient(to bottom, var(--ticks)) center / 2px 100% no-repeat;
+  filter: drop-shadow(0 0 1.5px black);
+}
+
+.welcome { inset: 28% 14% auto; color: var(--muted-foreground); text-align: center; text-wrap: balance; }
+.readout { top: 0.4rem; left: 0.4rem; padding: 0.15rem 0.5rem; border-radius: 6px; background: #05060fe0; font-variant-numeric: tabular-nums; }
+
+.legend { display: flex; flex-wrap: wrap; gap: 0.1rem 0.9rem; margin: 0; padding: 0; font-size: 0.9rem; list-style: none; }
+.legend li { display: flex; gap: 0.35rem; align-items: center; margin: 0; font-variant-numeric: tabular-nums; }

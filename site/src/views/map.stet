@@ -1,0 +1,105 @@
+// The map of aims, with its axes and its legend.
+import browser
+import ../game
+import ../logbook
+import ../mapping
+import ../paint/dots { paint_dots }
+import ../paint/pen { fresh_pen, size_of }
+import ../rules/aim { Aim }
+import ../rules/chart { across_for, degrees_at, down_for, is_in_frame, place_of, speed_at, ticks }
+import ../rules/fate { Fate, count_of, fate_of }
+import ../rules/vector { Vector }
+import ../rules/wording { aim_text }
+
+var size: Vector? = none
+
+fn watch_size(canvas: HTMLCanvasElement) {
+  ResizeObserver(_ => @size = size_of(canvas)).observe(canvas)
+}
+
+task paint {
+  restart on @size, mapping.zoom, game.dots
+
+  await next_draw()
+  pixels = @size else return
+  pen = fresh_pen(document.element("canvas#map"), pixels) else return
+  paint_dots(pen, pixels.x, mapping.zoom, game.dots, game.own_dots)
+}
+
+pub view AimMap() {
+  <section class="map" aria-label="Map of aims">
+    <div class="heading">
+      <h2>"Map of aims"</h2>
+      <span class="muted" id="throw-count">
+        {game.throw_count.with_commas()} if game.throw_count == 1 { " throw" } else { " throws" }
+      </span>
+    </div>
+    <div class="plot">
+      <Axes/>
+      <div class="frame">
+        <canvas
+          id="map"
+          role="img"
+          aria-label="A dot for each throw, by its aim and speed"
+          class.over-dot={mapping.hovered_dot is not none}
+          on.mount={watch_size(element)}
+          on.pointermove={mapping.move(event)}
+          on.pointerleave={mapping.leave()}
+          on.pointerup={mapping.choose(event)}
+        ></canvas>
+        <Overlay/>
+      </div>
+    </div>
+    <Legend/>
+  </section>
+}
+
+view Axes() {
+  <div class="speeds" aria-hidden="true">
+    for i, speed in ticks(speed_at(0.96, mapping.zoom), speed_at(0.09, mapping.zoom)) key i {
+      <span style.top="{down_for(speed, mapping.zoom) * 100.0}%">{speed}</span>
+    }
+    <b>"km/s"</b>
+  </div>
+  <div class="angles" aria-hidden="true">
+    for i, degrees in ticks(degrees_at(0.05, mapping.zoom), degrees_at(0.95, mapping.zoom)) key i {
+      <span style.left="{across_for(degrees, mapping.zoom) * 100.0}%">"{degrees}°"</span>
+    }
+  </div>
+}
+
+view Overlay() {
+  if game.throw_count == 0 {
+    <p class="welcome">"Every throw leaves one dot here, colored by how it ended."</p>
+  }
+  <Marker kind="crosshair" aim={game.aim}/>
+  if logbook.dot_in_flight is some(dot) { <Marker kind="in-flight" aim={dot.aim}/> }
+  if mapping.hovered_dot is some(dot) {
+    <Marker kind="hovered" aim={dot.aim}/>
+    <p class="readout"><strong>{fate_of(dot.ending).label}</strong>" {aim_text(dot.aim)}"</p>
+  }
+}
+
+view Marker(kind: Literal, aim: Aim) {
+  live place = place_of(aim, mapping.zoom)
+
+  if is_in_frame(@place) {
+    <div
+      class="marker {kind}"
+      style.left="{@place.x * 100.0}%"
+      style.top="{@place.y * 100.0}%"
+    ></div>
+  }
+}
+
+view Legend() {
+  <ul class="legend" aria-label="Endings">
+    for fate in Fate.all {
+      <li>
+        <span class="swatch" style.background-color={fate.color}></span>
+        "{fate.label} "
+        <span class="muted">{count_of(fate, game.dots).with_commas()}</span>
+      </li>
+    }
+  </ul>
+}
