@@ -1,9 +1,14 @@
+import site
+import widgets/dialog
+import widgets/toasts
 import widgets/tooltips
 import ./sling
 import ./views/controls { Controls }
 import ./views/map { AimMap }
 import ./views/stage { Stage }
 import ./views/throws { Throws }
+
+const config = site.Config { base: "./", wasm: ["site/src/rules/encounter"] }
 
 view Page() {
   <div class="page dark" on.keydown.escape={sling.cancel()}>
@@ -20,6 +25,8 @@ view Page() {
         <Throws/>
       </aside>
     </main>
+    <dialog.ConfirmDialog/>
+    <toasts.ToastList/>
     <tooltips.Tooltips/>
   </div>
 }

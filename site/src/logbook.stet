@@ -28,6 +28,16 @@ pub fn own_dots(couple: Couple) -> List<Dot> {
 
 pub fn add_throw(dot: Dot) { @secret_key = add(:player, [dot]) }
 
+pub fn add_survey(take found: List<Dot>) { _ = add(:survey, found) }
+
+// Removes one couple's dots: all of them, or just those that surveys made.
+pub fn erase(couple: Couple, keeps_own: Bool) {
+  for key, volley in copy @saved.all {
+    if keeps_own and volley.thrower is :player { continue }
+    if volley.dots.any(dot => dot.couple == couple) { @saved.remove(key) }
+  }
+}
+
 pub fn tell_ending() { @secret_key = none }
 
 fn add(thrower: Thrower, take new_dots: List<Dot>) -> Text {

@@ -21,7 +21,7 @@ fn marks_in_frame(dots: [Dot], zoom: Zoom) -> List<Mark> {
 // The map is a square, `size` pixels each way. The player's own dots go on top, with a rim.
 pub fn paint_dots(pen: Pen, size: F64, zoom: Zoom, dots: [Dot], own_dots: [Dot]) {
   marks = marks_in_frame(dots, zoom)
-  radius = min(0.47 * size * typical_spacing(marks.map(mark => mark.place)), own_radius)
+  radius = min(0.3 + 0.38 * size * typical_spacing(marks.map(mark => mark.place)), own_radius)
   for mark in marks { paint_dot(pen, mark.place * size, radius, mark.fate.color) }
 
   for mark in marks_in_frame(own_dots, zoom) {
@@ -33,6 +33,12 @@ pub fn paint_dots(pen: Pen, size: F64, zoom: Zoom, dots: [Dot], own_dots: [Dot])
 
 fn paint_dot(pen: Pen, center: Vector, radius: F64, color: Str) {
   pen.fill_style = color
+
+  // At this size a square looks the same, and is much quicker.
+  if radius < 1.6 {
+    return pen.fill_rect(center.x - radius, center.y - radius, 2.0 * radius, 2.0 * radius)
+  }
+
   circle(pen, center, radius)
   pen.fill()
 }

@@ -2,7 +2,7 @@
 import json { Json }
 import ./aim { Aim }
 import ./couple { Couple }
-import ./encounter { Encounter, Ending }
+import ./encounter { Encounter, Ending, endings_of }
 
 // A dot comes only from a real throw, or from reading back one that was saved.
 pub type Dot { pub readonly couple: Couple, pub readonly aim: Aim, pub readonly ending: Ending }
@@ -28,7 +28,8 @@ pub fn throw_each(couple: Couple, aims: [Aim]) -> List<Dot> {
   claim result.size == aims.size
   claim every i in 0..aims.size { identical(result[i], Dot.thrown(couple, aims[i])) }
 
-  aims.map(aim => Dot.thrown(couple, aim))
+  endings = endings_of(couple, aims)
+  List.filled_by(aims.size, i => Dot { couple, aim: aims[i], ending: endings[i] })
 }
 
 // The player aims one throw at a time, and a survey makes many at once.

@@ -61,3 +61,8 @@ pub fn Encounter.ending(self) -> Ending {
     },
   }
 }
+
+// Surveys spend their time here, so it runs as Wasm, which gives the same answers much sooner.
+export fn endings_of(couple: Couple, aims: [Aim]) -> List<Ending> {
+  aims.map(aim => Encounter(couple, aim).ending())
+}

@@ -8,8 +8,10 @@ import ../paint/pen { fresh_pen, size_of }
 import ../rules/aim { Aim }
 import ../rules/chart { across_for, degrees_at, down_for, is_in_frame, place_of, speed_at, ticks }
 import ../rules/fate { Fate, count_of, fate_of }
+import ../rules/survey { survey_size }
 import ../rules/vector { Vector }
 import ../rules/wording { aim_text }
+import ./survey_buttons { SurveyButtons }
 
 var size: Vector? = none
 
@@ -33,6 +35,7 @@ pub view AimMap() {
       <span class="muted" id="throw-count">
         {game.throw_count.with_commas()} if game.throw_count == 1 { " throw" } else { " throws" }
       </span>
+      <SurveyButtons/>
     </div>
     <div class="plot">
       <Axes/>
@@ -70,7 +73,9 @@ view Axes() {
 
 view Overlay() {
   if game.throw_count == 0 {
-    <p class="welcome">"Every throw leaves one dot here, colored by how it ended."</p>
+    <p class="welcome">
+      "Every throw leaves one dot here, colored by how it ended. Survey makes {survey_size.with_commas()} throws at once."
+    </p>
   }
   <Marker kind="crosshair" aim={game.aim}/>
   if logbook.dot_in_flight is some(dot) { <Marker kind="in-flight" aim={dot.aim}/> }
