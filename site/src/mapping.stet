@@ -1,11 +1,16 @@
 // What the map is showing, and what the pointer does on it.
-import extra/zoomable/zoom { Zoom }
+import extra/gestures { Motion }
+import extra/zoomable/zoom { Extent, Zoom }
 import ./game
-import ./rules/chart { aim_at, dot_near }
+import ./rules/chart { aim_at, dot_near, is_in_frame, place_of }
 import ./rules/dots { Dot }
 import ./rules/vector { Vector }
 
+// At this scale, neighboring speeds are about a pixel apart.
+pub const deepest_zoom = 64.0
+
 pub var zoom = Zoom()
+var pointers = gestures.Pointers.new()
 
 // Where a mouse is resting, and how near a dot has to be to count as under it.
 data Probe { place: Vector, reach: F64 }
@@ -27,17 +32,61 @@ fn dot_under(at: Probe) -> Dot? {
   dot_near(game.dots, at.place, at.reach, @zoom)
 }
 
+pub fn press(event: PointerEvent) { @pointers.press(event) }
+
 pub fn move(event: PointerEvent) {
-  @probe = if event.touch { none } else { probe_of(event) }
+  @probe = if event.touch or @pointers.count() > 0 { none } else { probe_of(event) }
+  if @pointers.move(event) is some(motion) { follow(motion, event.width) }
 }
+
+pub fn lift(event: PointerEvent) {
+  if @pointers.lift(event) { choose(probe_of(event)) }
+}
+
+pub fn cancel(event: PointerEvent) { @pointers.cancel(event) }
 
 pub fn leave() { @probe = none }
 
 // A dot is replayed, and an empty place is aimed at.
-pub fn choose(event: PointerEvent) {
-  at = probe_of(event)
+fn choose(at: Probe) {
   match dot_under(at) {
     some(dot) => game.replay(dot)
     none => game.set_aim(aim_at(at.place, @zoom))
   }
+}
+
+// A wheel that can't zoom out any further is left to scroll the page.
+pub fn turn_wheel(event: PointerEvent) {
+  motion = gestures.wheel(event, always_zooms: true)
+  if @zoom.scale == 1.0 and motion.scale <= 1.0 and not event.ctrl { return }
+  event.prevent_default()
+  follow(motion, event.width)
+}
+
+// Keys and buttons don't know the map's size, and any will do.
+const nominal_size = 100.0
+
+pub fn press_key(event: KeyEvent) {
+  if event.key == "Enter" {
+    if dot_near(game.dots, focus_place(), 2.0, @zoom) is some(dot) { game.replay(dot) }
+  } else if gestures.key(event, nominal_size, nominal_size) is some(motion) {
+    event.prevent_default()
+    follow(motion, nominal_size)
+  }
+}
+
+pub fn zoom_by(factor: F64) {
+  pivot = focus_place() * nominal_size
+  follow(Motion { x: pivot.x, y: pivot.y, scale: factor }, nominal_size)
+}
+
+// The crosshair, or the middle of the map if that's out of sight.
+fn focus_place() -> Vector {
+  place = place_of(game.aim, @zoom)
+  if is_in_frame(place) { place } else { Vector { x: 0.5, y: 0.5 } }
+}
+
+fn follow(motion: Motion, size: F64) {
+  side = Extent(size, size)
+  @zoom.follow(motion, side, side, deepest_zoom)
 }

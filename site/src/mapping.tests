@@ -67,3 +67,47 @@ test "a click on an empty place aims there, and moves the crosshair" {
   expect (crosshair.x + crosshair.width / 2.0 - frame.x).is_near(x, 1.5)
   expect (crosshair.y + crosshair.height / 2.0 - frame.y).is_near(y, 1.5)
 }
+
+test "zooming keeps the crosshair's dot in place, and relabels the axes" {
+  tab = open_page()
+  throw_and_skip(tab, "-4", "5")
+  throw_and_skip(tab, "-4", "12")
+  expect tab.texts(css(".angles span")) == ["-20°", "0°", "20°"]
+  tab.click("Zoom in")
+  tab.click("Zoom in")
+  expect map_color(tab, on_map(tab, -4.0, 12.0)) == "#ffc857"
+  expect map_color(tab, on_map(tab, -4.0, 5.0)) == "clear"
+  expect tab.texts(css(".angles span")) == ["-10°", "-5°", "0°", "5°"]
+  expect tab.texts(css(".speeds span")) == ["10", "11", "12", "13"]
+
+  // A place that was 20 degrees to the right is now 5.
+  click_map(tab, on_map(tab, 16.0, 12.0))
+  expect is_aimed_near(tab, 1.0, 12.0)
+}
+
+test "a drag pans the map, and chooses nothing" {
+  tab = open_page()
+  throw_and_skip(tab, "-4", "12")
+  tab.click("Zoom in")
+  (x, y) = on_map(tab, -4.0, 12.0)
+  tab.point_at(map, x, y)
+  tab.pointer_down()
+  tab.point_at(map, x + 40.0, y + 30.0)
+  tab.pointer_up()
+  expect map_color(tab, (x + 40.0, y + 30.0)) == "#ffc857" and map_color(tab, (x, y)) == "clear"
+  expect verdict(tab) != [] and shown_aim(tab) == ("-4.000", "12.000")
+}
+
+test "the wheel and the keys zoom, and Enter replays the dot nearest to the aim" {
+  tab = open_page()
+  throw_and_skip(tab, "-4", "5")
+  throw_and_skip(tab, "-4", "12")
+  expect tab.is_disabled("Zoom out")
+  tab.scroll_by(map, 0.0, -200.0)
+  expect tab.is_enabled("Zoom out")
+  tab.press_in(map, "0")
+  expect tab.is_disabled("Zoom out")
+  type_aim(tab, "0", "6")
+  tab.press_in(map, "enter")
+  expect shown_aim(tab) == ("-4.000", "5.000") and throw_count(tab) == "2 throws"
+}

@@ -18,7 +18,9 @@
   background: #05060f;
 }
 
-canvas { position: absolute; inset: 0; width: 100%; height: 100%; cursor: crosshair; }
+canvas { position: absolute; inset: 0; width: 100%; height: 100%; cursor: crosshair; touch-action: pan-y; }
+canvas:focus-visible { outline-offset: -2px; }
+canvas.zoomed { touch-action: none; }
 canvas.over-dot { cursor: pointer; }
 
 .marker, .welcome, .readout { position: absolute; pointer-events: none; }

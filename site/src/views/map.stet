@@ -1,5 +1,6 @@
 // The map of aims, with its axes and its legend.
 import browser
+import extra/zoomable/buttons
 import ../game
 import ../logbook
 import ../mapping
@@ -40,21 +41,36 @@ pub view AimMap() {
     <div class="plot">
       <Axes/>
       <div class="frame">
-        <canvas
-          id="map"
-          role="img"
-          aria-label="A dot for each throw, by its aim and speed"
-          class.over-dot={mapping.hovered_dot is not none}
-          on.mount={watch_size(element)}
-          on.pointermove={mapping.move(event)}
-          on.pointerleave={mapping.leave()}
-          on.pointerup={mapping.choose(event)}
-        ></canvas>
+        <Plot/>
         <Overlay/>
+        <buttons.Buttons
+          can_zoom_in={mapping.zoom.scale < mapping.deepest_zoom}
+          can_zoom_out={mapping.zoom.scale > 1.0}
+          on.zoom={mapping.zoom_by(value)}
+        />
       </div>
     </div>
     <Legend/>
   </section>
+}
+
+view Plot() {
+  <canvas
+    id="map"
+    role="application"
+    tabindex="0"
+    aria-label="A dot for each throw. Plus and minus zoom, the arrows pan, and Enter replays the dot nearest to your aim."
+    class.over-dot={mapping.hovered_dot is not none}
+    class.zoomed={mapping.zoom.scale > 1.0}
+    on.mount={watch_size(element)}
+    on.pointerdown={mapping.press(event)}
+    on.pointermove={mapping.move(event)}
+    on.pointerup={mapping.lift(event)}
+    on.pointercancel={mapping.cancel(event)}
+    on.pointerleave={mapping.leave()}
+    on.wheel={mapping.turn_wheel(event)}
+    on.keydown={mapping.press_key(event)}
+  ></canvas>
 }
 
 view Axes() {
