@@ -12,13 +12,14 @@
 }
 
 body { background: none; }
+.page main :is(h2, p), .page h1 { margin: 0; }
 
 .page { display: grid; grid-template-rows: auto 1fr; gap: 0.75rem; min-height: 100dvh; padding: 0.75rem 1.25rem 1rem; background: none; }
 .page > header { display: flex; flex-wrap: wrap; gap: 0.5rem 1.5rem; align-items: center; }
 .page h1 { font: italic 1.7rem/1.2 var(--font-heading); letter-spacing: 0; }
-.page main { display: grid; grid-template-columns: minmax(0, 1fr) clamp(21rem, min(33vw, 55dvh), 38rem); gap: 1.25rem; }
+.page main { display: grid; grid-template: 1fr auto / minmax(0, 1fr) clamp(23rem, min(36vw, 58dvh), 44rem); gap: 0.9rem 1.5rem; }
 .floor { display: grid; grid-template: 1fr / minmax(0, 1fr); gap: 0.75rem; }
-.side { display: flex; flex-direction: column; gap: 0.75rem; }
+.side { grid-area: 1 / 2 / 3; display: flex; flex-direction: column; gap: 0.75rem; }
 
 .heading { display: flex; gap: 0.6rem; align-items: center; min-height: 1.75rem; }
 .heading h2 { font: 1.15rem/1.3 var(--font-heading); letter-spacing: 0; }
@@ -27,7 +28,7 @@ body { background: none; }
 
 @media (max-width: 60rem) {
   .page { padding-inline: 0.75rem; }
-  .page main { grid-template-columns: minmax(0, 1fr); }
+  .page main { grid-template: none / minmax(0, 1fr); }
   .floor { grid-template-rows: min(105vw, 62dvh); }
-  .side { width: 100%; max-width: 38rem; margin-inline: auto; }
+  .side { grid-area: auto; width: 100%; max-width: 38rem; margin-inline: auto; }
 }

@@ -4,6 +4,7 @@ import widgets/toasts
 import widgets/tooltips
 import ./sling
 import ./views/controls { Controls }
+import ./views/goals { Goals }
 import ./views/map { AimMap }
 import ./views/stage { Stage }
 import ./views/throws { Throws }
@@ -24,6 +25,7 @@ view Page() {
         <AimMap/>
         <Throws/>
       </aside>
+      <Goals/>
     </main>
     <dialog.ConfirmDialog/>
     <toasts.ToastList/>

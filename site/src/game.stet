@@ -4,6 +4,7 @@ import ./rules/aim { Aim }
 import ./rules/couple { Couple }
 import ./rules/dots { Dot }
 import ./rules/film { Film }
+import ./rules/goals { Goal }
 
 pub var couple = Couple.twins
 pub var aim = Aim { angle: -13_000, speed: 3000 }
@@ -19,6 +20,8 @@ pub live has_verdict = @film is some(shown) and @seconds >= shown.verdict_second
 pub live dots = logbook.dots(@couple)
 pub live own_dots = logbook.own_dots(@couple)
 pub live throw_count = @dots.size + if logbook.dot_in_flight is none { 0 } else { 1 }
+pub live winners = Map.of(Goal.all, goal => (goal, goal.winner(@own_dots)))
+pub live goals_won_here = Goal.all.filter(goal => @winners[goal]?.aim == @aim)
 
 pub fn set_aim(new_aim: Aim) {
   logbook.tell_ending()

@@ -17,7 +17,7 @@ pub fn shown_aim(tab: BrowserTab) -> (Text, Text) {
   (tab.value("Aim in °"), tab.value("Speed in km/s"))
 }
 
-pub fn verdict(tab: BrowserTab) -> List<Text> { tab.texts(css(".verdict > *")) }
+pub fn verdict(tab: BrowserTab) -> List<Text> { tab.texts(css(".verdict h2, .verdict p")) }
 
 pub const sky = css("#sky")
 

@@ -23,6 +23,7 @@ canvas.aiming { cursor: crosshair; touch-action: none; }
 .caption p { color: var(--muted-foreground); text-wrap: balance; }
 .verdict { animation: rise 0.5s ease-out; }
 .verdict h2 { font: 1.5rem/1.3 var(--font-heading); }
+.verdict .badge { margin: 0.35rem 0.2rem 0; }
 .verdict .swatch { margin-right: 0.55rem; vertical-align: 0.15em; }
 
 @keyframes rise { from { opacity: 0; translate: 0 0.5rem; } }

@@ -74,5 +74,6 @@ view Verdict(ending: Ending) {
   <div class="verdict">
     <h2><span class="swatch" style.background-color={@fate.color}></span>{headline(@fate)}</h2>
     <p>{story(ending)}</p>
+    for goal in game.goals_won_here { <span class="badge success">"Goal: {goal.title}"</span> }
   </div>
 }

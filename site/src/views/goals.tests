@@ -1,0 +1,32 @@
+import test_tabs { BrowserTab, css, wait }
+import ../helpers { open_page, shown_aim, throw_and_skip, throw_count, type_aim }
+
+with test_tabs
+
+fn met(tab: BrowserTab) -> List<Text> { tab.texts(css(".met strong")) }
+
+test "a goal is met at the verdict and not before, and replays the throw that first met it" {
+  tab = open_page()
+  type_aim(tab, "-4", "5")
+  tab.click("Throw")
+  expect met(tab) == []
+  tab.click("Skip to the end")
+  expect met(tab) == ["Steal the red star"]
+  expect tab.texts(css(".verdict .badge")) == ["Goal: Steal the red star"]
+
+  throw_and_skip(tab, "-14", "5")
+  expect tab.count(css(".verdict .badge")) == 0
+  throw_and_skip(tab, "-10", "12")
+  tab.reload()
+  expect met(tab) == ["Steal the red star", "Matchmaker"]
+  tab.click("Steal the red star: met. Watch it again")
+  expect shown_aim(tab) == ("-4.000", "5.000") and throw_count(tab) == "3 throws"
+}
+
+test "a survey meets no goals" {
+  tab = open_page()
+  tab.click("Survey")
+  wait(200ms)
+  tab.click("Stop")
+  expect throw_count(tab) != "0 throws" and met(tab) == []
+}
