@@ -1,9 +1,11 @@
 import site
 import widgets/dialog
+import widgets/tabs
 import widgets/toasts
 import widgets/tooltips
 import ./sling
 import ./views/controls { Controls }
+import ./views/couples { CoupleTabs }
 import ./views/goals { Goals }
 import ./views/map { AimMap }
 import ./views/stage { Stage }
@@ -15,17 +17,20 @@ view Page() {
   <div class="page dark" on.keydown.escape={sling.cancel()}>
     <header>
       <h1>"Cutting In on Stars"</h1>
+      <CoupleTabs/>
     </header>
     <main>
-      <section class="floor" aria-label="The encounter">
-        <Stage/>
-        <Controls/>
-      </section>
-      <aside class="side">
-        <AimMap/>
-        <Throws/>
-      </aside>
-      <Goals/>
+      <tabs.Panel id="couples" class="ballroom">
+        <section class="floor" aria-label="The encounter">
+          <Stage/>
+          <Controls/>
+        </section>
+        <aside class="side">
+          <AimMap/>
+          <Throws/>
+        </aside>
+        <Goals/>
+      </tabs.Panel>
     </main>
     <dialog.ConfirmDialog/>
     <toasts.ToastList/>

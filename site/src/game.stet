@@ -30,6 +30,11 @@ pub fn set_aim(new_aim: Aim) {
   @is_playing = false
 }
 
+pub fn set_couple(new_couple: Couple) {
+  aim_again()
+  @couple = new_couple
+}
+
 // The dot is added now, so that it's there however the film is interrupted.
 pub fn throw() {
   claim logbook.add_throw.calls.size == 1

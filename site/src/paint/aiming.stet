@@ -63,8 +63,9 @@ fn paint_arrow(pen: Pen, camera: Camera, from: Vector, aim: Aim) {
 fn paint_name(pen: Pen, camera: Camera, sky: Sky, star: Star, name: Str, below: F64) {
   body = sky.body(star)
   at = camera.pixel_of(body.position)
+  unit = if body.mass == 1.0 { "Sun" } else { "Suns" }
   pen.font = "13px system-ui, sans-serif"
   pen.text_align = :center
   pen.fill_style = tint(star, 0.95)
-  pen.fill_text(name, at.x, at.y + below + 4.0)
+  pen.fill_text("{name} · {body.mass} {unit}", at.x, at.y + below + 4.0)
 }

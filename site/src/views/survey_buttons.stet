@@ -1,24 +1,9 @@
 // The buttons that fill the map and empty it.
 import icons { Icon }
-import widgets/dialog
+import ../erasing
 import ../game
-import ../logbook
 import ../rules/survey { survey_size }
 import ../surveyor
-
-action clear_surveys() {
-  skip if running
-
-  surveyor.survey.stop()
-  couple = game.couple
-  is_sure = await dialog.confirm(
-    "Clear the surveys from this map?",
-    detail: "Your own throws stay.",
-    accept: "Clear",
-    is_destructive: true,
-  )
-  if is_sure { logbook.erase(couple, keeps_own: true) }
-}
 
 pub view SurveyButtons() {
   live is_running = surveyor.survey.running
@@ -29,7 +14,7 @@ pub view SurveyButtons() {
         class="small icon ghost"
         aria-label="Clear the surveys"
         data-tip="Clear the surveys"
-        on.click={clear_surveys()}
+        on.click={erasing.clear_surveys()}
       >
         <Icon name={icons.eraser}/>
       </button>

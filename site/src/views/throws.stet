@@ -1,4 +1,5 @@
 // The player's latest throws, each of which can be watched again.
+import ../erasing
 import ../game
 import ../logbook
 import ../rules/dots { Dot }
@@ -11,7 +12,12 @@ pub view Throws() {
   live latest = game.own_dots[max(0, game.own_dots.size - most_shown)..].reversed()
 
   <section class="throws" aria-label="Your latest throws">
-    <div class="heading"><h2>"Your latest throws"</h2></div>
+    <div class="heading">
+      <h2>"Your latest throws"</h2>
+      if not @latest.is_empty() {
+        <button class="small ghost end" on.click={erasing.start_over()}>"Start over"</button>
+      }
+    </div>
     <ol>
       if logbook.dot_in_flight is some(dot) {
         <li class="line muted">
