@@ -16,6 +16,7 @@ body { background: none; }
 
 .page { display: grid; grid-template-rows: auto 1fr; gap: 0.75rem; min-height: 100dvh; padding: 0.75rem 1.25rem 1rem; background: none; }
 .page > header { display: flex; flex-wrap: wrap; gap: 0.5rem 1.5rem; align-items: center; }
+.tools { --gap: 0.25rem; margin-left: auto; }
 .page h1 { font: italic 1.7rem/1.2 var(--font-heading); letter-spacing: 0; }
 .page main { display: grid; }
 .ballroom { display: grid; padding: 0; grid-template: 1fr auto / minmax(0, 1fr) clamp(23rem, min(36vw, 58dvh), 44rem); gap: 0.9rem 1.5rem; }

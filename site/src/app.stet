@@ -1,8 +1,10 @@
+import icons { Icon }
 import site
 import widgets/dialog
 import widgets/tabs
 import widgets/toasts
 import widgets/tooltips
+import ./sharing
 import ./sling
 import ./views/controls { Controls }
 import ./views/couples { CoupleTabs }
@@ -13,11 +15,19 @@ import ./views/throws { Throws }
 
 const config = site.Config { base: "./", wasm: ["site/src/rules/encounter"] }
 
+task open_link { sharing.follow_link() }
+
 view Page() {
   <div class="page dark" on.keydown.escape={sling.cancel()}>
     <header>
       <h1>"Cutting In on Stars"</h1>
       <CoupleTabs/>
+      <div class="row tools">
+        <button class="ghost" on.click={sharing.copy_link()}>
+          <Icon name={icons.link}/>
+          <span>"Share this aim"</span>
+        </button>
+      </div>
     </header>
     <main>
       <tabs.Panel id="couples" class="ballroom">

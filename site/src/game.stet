@@ -7,7 +7,9 @@ import ./rules/film { Film }
 import ./rules/goals { Goal }
 
 pub var couple = Couple.twins
-pub var aim = Aim { angle: -13_000, speed: 3000 }
+
+// The first aim leads to a good long tangle, which ends with the gold star stolen.
+pub var aim = Aim { angle: -14_000, speed: 2500 }
 
 // This is none while the player is aiming.
 pub var film: Frozen<Film>? = none

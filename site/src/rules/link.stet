@@ -1,0 +1,11 @@
+// A throw as one word for a link, such as "twins_-14000_2500".
+import ./aim { Aim, Angle, Speed }
+import ./couple { Couple }
+
+pub fn link_code(couple: Couple, aim: Aim) -> Text { "{couple.name}_{aim.angle}_{aim.speed}" }
+
+pub fn read_link_code(code: Str) -> (Couple, Aim)? {
+  [name, angle, speed] = code.split('_').list() else return none
+  aim = Aim { angle: try Angle.of(try angle.to_int()), speed: try Speed.of(try speed.to_int()) }
+  (try Couple.from_name(name), aim)
+}

@@ -1,0 +1,32 @@
+// Links to a throw. Opening one only sets the aim, so the throw is still the visitor's to make.
+import browser
+import router
+import widgets/toasts
+import ./game
+import ./rules/link { link_code, read_link_code }
+
+pub fn follow_link() {
+  code = router.query("throw") else return
+  (couple, aim) = read_link_code(code)
+    else return toasts.show("That link doesn't describe a throw.", kind: :warning)
+
+  game.set_couple(couple)
+  game.set_aim(aim)
+  toasts.show("Someone has lined up this throw for you. Press Throw to see it.")
+}
+
+pub action copy_link() {
+  skip if running
+
+  link =
+    "{window.location.origin}{window.location.pathname}?throw={link_code(game.couple, game.aim)}"
+  if await Clipboard.write(link) {
+    toasts.show("Copied a link to this aim.", kind: :success)
+  } else {
+    toasts.show(
+      "This browser wouldn't copy the link, which is {link}",
+      kind: :warning,
+      duration: 0s,
+    )
+  }
+}
