@@ -34,3 +34,12 @@ body { background: none; }
   .floor { grid-template-rows: min(105vw, 62dvh); }
   .side { grid-area: auto; width: 100%; max-width: 38rem; margin-inline: auto; }
 }
+
+@media (max-width: 44rem) {
+  .page > header { column-gap: 0; }
+  .page > header [role="tablist"] { order: 1; width: 100%; }
+  .page h1 { font-size: 1.5rem; }
+
+  /* The buttons' words stay for screen readers. */
+  .tools > button span { position: absolute; width: 1px; overflow: hidden; clip-path: inset(50%); white-space: nowrap; }
+}

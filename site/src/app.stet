@@ -4,11 +4,12 @@ import widgets/dialog
 import widgets/tabs
 import widgets/toasts
 import widgets/tooltips
+import ./keys
 import ./sharing
-import ./sling
 import ./views/controls { Controls }
 import ./views/couples { CoupleTabs }
 import ./views/goals { Goals }
+import ./views/help { Help }
 import ./views/map { AimMap }
 import ./views/stage { Stage }
 import ./views/throws { Throws }
@@ -18,7 +19,7 @@ const config = site.Config { base: "./", wasm: ["site/src/rules/encounter"] }
 task open_link { sharing.follow_link() }
 
 view Page() {
-  <div class="page dark" on.keydown.escape={sling.cancel()}>
+  <div class="page dark" on.keydown={keys.press(event)}>
     <header>
       <h1>"Cutting In on Stars"</h1>
       <CoupleTabs/>
@@ -27,6 +28,7 @@ view Page() {
           <Icon name={icons.link}/>
           <span>"Share this aim"</span>
         </button>
+        <Help/>
       </div>
     </header>
     <main>

@@ -1,5 +1,5 @@
-import test_tabs { role, wait }
-import ./helpers { type_aim, open_page, shown_aim, verdict }
+import test_tabs { css, role, wait }
+import ./helpers { type_aim, open_page, shown_aim, throw_count, verdict }
 
 with test_tabs
 
@@ -37,4 +37,42 @@ test "the sliders and the fields agree, and a wrong entry becomes an aim that's 
   expect tab.value("Aim") == "-36"
   type_aim(tab, "", "0")
   expect shown_aim(tab) == ("-36.000", "1.000")
+}
+
+test "the keys throw, skip and go back to aiming, and a held key throws once" {
+  tab = open_page()
+  tab.key_down("t")
+  tab.key_repeat("t")
+  tab.key_up("t")
+  tab.press("p")
+  expect throw_count(tab) == "1 throw" and tab.is_visible("Play")
+  tab.press("e")
+  expect verdict(tab).first() == "You leave with the gold star"
+  tab.press("a")
+  expect verdict(tab) == []
+}
+
+test "keys do nothing in a field or behind the help, and Enter in a field throws" {
+  tab = open_page()
+  tab.press_in("Aim in °", "t")
+  tab.click("How it works")
+  tab.press("t")
+  expect tab.is_visible("May I cut in?") and throw_count(tab) == "0 throws"
+  tab.click("Back to the stars")
+  tab.type("Speed in km/s", "50")
+  tab.press("enter")
+  expect throw_count(tab) == "1 throw" and shown_aim(tab) == ("-14.000", "19.000")
+}
+
+test "the page fits a phone, and the clock is clear of the playback buttons" {
+  tab = open_page()
+  tab.resize(360, 740)
+  tab.click("Throw")
+  expect not tab.overflows_horizontally(css("html"))
+  expect not tab.bounding_box(css(".clock")).overlaps(tab.bounding_box(css(".playback")))
+}
+
+test "random use never breaks the page" {
+  set_time_limit(180s)
+  open_page().run_random_steps(40)
 }

@@ -28,3 +28,8 @@ canvas.aiming { cursor: crosshair; touch-action: none; }
 
 @keyframes rise { from { opacity: 0; translate: 0 0.5rem; } }
 @media (prefers-reduced-motion: reduce) { .verdict { animation: none; } }
+
+@media (max-width: 36rem) {
+  .clock { left: 0.7rem; width: 7.6rem; font-size: 0.88rem; white-space: nowrap; }
+  .verdict h2 { font-size: 1.25rem; }
+}
