@@ -14,12 +14,30 @@
 body { background: none; }
 .page main :is(h2, p), .page h1 { margin: 0; }
 
-.page { display: grid; grid-template-rows: auto 1fr; gap: 0.75rem; min-height: 100dvh; padding: 0.75rem 1.25rem 1rem; background: none; }
+.page {
+  --secondary: #222747;
+  --muted-foreground: #9aa1bd;
+  display: grid;
+  grid-template: auto 1fr / minmax(0, 1fr);
+  gap: 0.75rem;
+  min-height: 100dvh;
+  padding: 0.75rem 1.25rem 1rem;
+  background: none;
+}
+
 .page > header { display: flex; flex-wrap: wrap; gap: 0.5rem 1.5rem; align-items: center; }
 .tools { --gap: 0.25rem; margin-left: auto; }
 .page h1 { font: italic 1.7rem/1.2 var(--font-heading); letter-spacing: 0; }
 .page main { display: grid; }
-.ballroom { display: grid; padding: 0; grid-template: 1fr auto / minmax(0, 1fr) clamp(23rem, min(36vw, 58dvh), 44rem); gap: 0.9rem 1.5rem; }
+
+/* The map is square, so the window's height limits its column as well as the width does. */
+.ballroom {
+  display: grid;
+  grid-template: 1fr auto / minmax(0, 1fr) clamp(23rem, min(36vw, 58dvh), 44rem);
+  gap: 0.9rem 1.5rem;
+  padding: 0;
+}
+
 .floor { display: grid; grid-template: 1fr / minmax(0, 1fr); gap: 0.75rem; }
 .side { grid-area: 1 / 2 / 3; display: flex; flex-direction: column; gap: 0.75rem; }
 
@@ -31,7 +49,7 @@ body { background: none; }
 @media (max-width: 60rem) {
   .page { padding-inline: 0.75rem; }
   .ballroom { grid-template: none / minmax(0, 1fr); }
-  .floor { grid-template-rows: min(105vw, 62dvh); }
+  .floor { grid-template-rows: max(20rem, min(105vw, 62dvh)); }
   .side { grid-area: auto; width: 100%; max-width: 38rem; margin-inline: auto; }
 }
 

@@ -1,5 +1,5 @@
 import test_tabs { css, role, wait }
-import ./helpers { type_aim, open_page, shown_aim, throw_count, verdict }
+import ./helpers { type_aim, open_page, shown_aim, sky, throw_and_skip, throw_count, verdict }
 
 with test_tabs
 
@@ -70,6 +70,16 @@ test "the page fits a phone, and the clock is clear of the playback buttons" {
   tab.click("Throw")
   expect not tab.overflows_horizontally(css("html"))
   expect not tab.bounding_box(css(".clock")).overlaps(tab.bounding_box(css(".playback")))
+}
+
+test "on a phone, choosing a throw far down the page brings the sky into view" {
+  tab = open_page()
+  tab.resize(360, 600)
+  throw_and_skip(tab, "-4", "5")
+  tab.focus("Steal the red star: met. Watch it again")
+  expect tab.bounding_box(sky).y < -100.0
+  tab.press("enter")
+  expect tab.bounding_box(sky).y > -1.0
 }
 
 test "random use never breaks the page" {

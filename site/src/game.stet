@@ -53,6 +53,7 @@ pub fn replay(dot: Dot) {
   @film = Frozen.of(Film(dot.replay()))
   @seconds = 0.0
   @is_playing = true
+  Window.scroll_into_view("sky")  // On a phone, the dot that was chosen may be far below it.
 }
 
 task play {

@@ -22,11 +22,11 @@ pub fn verdict(tab: BrowserTab) -> List<Text> { tab.texts(css(".verdict h2, .ver
 pub const sky = css("#sky")
 
 // Where a point of space is on the stage while the player aims. The view is centered on x = -10,
-// and fits 80 AU into 88% of the width, and 52 AU into 74% of the height.
+// and fits 80 AU into 88% of the width, and 44 AU between margins of 60 and 110 pixels.
 pub fn on_sky(tab: BrowserTab, x: F64, y: F64) -> (F64, F64) {
   box = tab.bounding_box(sky)
-  scale = min(box.width * 0.88 / 80.0, box.height * 0.74 / 52.0)
-  (box.width / 2.0 + (x + 10.0) * scale, box.height / 2.0 - y * scale)
+  scale = min(box.width * 0.88 / 80.0, (box.height - 170.0) / 44.0)
+  (box.width / 2.0 + (x + 10.0) * scale, box.height / 2.0 - 25.0 - y * scale)
 }
 
 pub fn point_at_sky(tab: BrowserTab, x: F64, y: F64) {

@@ -17,7 +17,7 @@ test "each throw's dot is at its aim, in its ending's color, and is counted in t
     (30.0, 12.0, "#3f7de0"),
     (10.0, 17.0, "#3a3fa8"),
     (-10.0, 17.0, "#d98cff"),
-    (-24.0, 2.0, "#878c9c"),
+    (-24.0, 2.0, "#666b7d"),
   ]
   for (degrees, speed, _) in throws { throw_and_skip(tab, "{degrees}", "{speed}") }
 

@@ -16,9 +16,9 @@ pub fn paint_aiming(pen: Pen, size: Vector, couple: Couple, aim: Aim) {
   for star in [Star.red, Star.gold] { paint_orbit(pen, camera, sky, star, couple.eccentricity) }
   paint_arrow(pen, camera, sky.blue.position, aim)
   paint_stars(pen, camera, sky)
-  paint_name(pen, camera, sky, :blue, "You", 30.0)
-  paint_name(pen, camera, sky, :red, "Red", -26.0)
-  paint_name(pen, camera, sky, :gold, "Gold", 30.0)
+  paint_name(pen, camera, sky, :blue, "You", 36.0)
+  paint_name(pen, camera, sky, :red, "Red", -40.0)
+  paint_name(pen, camera, sky, :gold, "Gold", 34.0)
 }
 
 // A star begins at the far end of its ellipse. The way that it came is drawn as a fading tail.
@@ -64,8 +64,11 @@ fn paint_name(pen: Pen, camera: Camera, sky: Sky, star: Star, name: Str, below: 
   body = sky.body(star)
   at = camera.pixel_of(body.position)
   unit = if body.mass == 1.0 { "Sun" } else { "Suns" }
-  pen.font = "13px system-ui, sans-serif"
   pen.text_align = :center
-  pen.fill_style = tint(star, 0.95)
-  pen.fill_text("{name} · {body.mass} {unit}", at.x, at.y + below + 4.0)
+  pen.font = "13px system-ui, sans-serif"
+  pen.fill_style = tint(star, 1.0)
+  pen.fill_text(name, at.x, at.y + below)
+  pen.font = "11px system-ui, sans-serif"
+  pen.fill_style = tint(star, 0.75)
+  pen.fill_text("{body.mass} {unit}", at.x, at.y + below + 14.0)
 }

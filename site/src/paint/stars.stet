@@ -73,9 +73,9 @@ fn paint_ring(pen: Pen, camera: Camera, au: Int) {
   circle(pen, center, radius)
   pen.stroke()
 
-  label = center + Vector.at_degrees(35.0) * (radius + 6.0)
+  label = center + Vector { y: -radius - 5.0 }
   pen.font = "11px system-ui, sans-serif"
-  pen.text_align = :left
+  pen.text_align = :center
   pen.fill_style = "rgb(150 170 255 / {0.5 * opacity})"
-  pen.fill_text("{au.with_commas()} AU", label.x, label.y + 8.0)
+  pen.fill_text("{au.with_commas()} AU", label.x, label.y)
 }

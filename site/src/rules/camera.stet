@@ -5,10 +5,10 @@ import ./vector { Vector }
 // A rectangle of space, from its bottom left corner to its top right.
 pub data Region { low: Vector, high: Vector }
 
-// It has room for the launch and for the longest arrow.
+// It has room for the launch. The longest arrow reaches a little way into the margins.
 pub const aiming_region = Region {
-  low: Vector { x: -50.0, y: -26.0 },
-  high: Vector { x: 30.0, y: 26.0 },
+  low: Vector { x: -50.0, y: -22.0 },
+  high: Vector { x: 30.0, y: 22.0 },
 }
 
 pub fn Region.around(center: Vector, radius: F64) -> Region {
@@ -36,18 +36,17 @@ pub fn Region.toward(self, other: Region, fraction: F64) -> Region {
 // Pixels are counted from the screen's top left corner, with y pointing down.
 pub data Camera { center: Vector, pixels_per_au: F64, width: F64, height: F64 }
 
-// The share of the screen that a region fills. The rest is for the stars' glow and the captions.
+// A region leaves room for the stars' glow at the sides, the clock above and the verdict below.
 const filled_width = 0.88
-const filled_height = 0.74
+const top_margin = 60.0
+const bottom_margin = 110.0
 
 pub fn Camera.showing(region: Region, width: F64, height: F64) -> Camera {
   size = region.high - region.low
-  Camera {
-    center: region.low.toward(region.high, 0.5),
-    pixels_per_au: min(width * filled_width / size.x, height * filled_height / size.y),
-    width,
-    height,
-  }
+  room = max(height - top_margin - bottom_margin, 1.0)
+  pixels_per_au = min(width * filled_width / size.x, room / size.y)
+  drop = Vector { y: (bottom_margin - top_margin) / 2.0 / pixels_per_au }
+  Camera { center: region.low.toward(region.high, 0.5) - drop, pixels_per_au, width, height }
 }
 
 pub fn Camera.pixel_of(self, point: Vector) -> Vector {

@@ -9,7 +9,7 @@ pub table Fate | label: Str    | color: Literal {
   steady       | "Held steady" | "#3f7de0"
   loosened     | "Loosened"    | "#3a3fa8"
   scattered    | "Scattered"   | "#d98cff"
-  undecided    | "Undecided"   | "#878c9c"
+  undecided    | "Undecided"   | "#666b7d"
 }
 
 // A couple that stays together has held steady if its 10 AU orbit changes by 1 AU or less.

@@ -8,5 +8,5 @@
 @media (max-width: 36rem) {
   .controls { grid-template-columns: 1fr 1fr; column-gap: 1rem; }
   .dial .input { width: 7rem; }
-  .throw { grid-column: 1 / -1; height: 2.75rem; }
+  .throw { grid-column: 1 / -1; width: 100%; height: 2.75rem; }
 }

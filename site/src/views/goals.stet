@@ -4,6 +4,7 @@ import ../game
 import ../rules/goals { Goal }
 
 pub view Goals() {
+  <h2 class="sr-only">"Goals"</h2>
   <ul class="goals" aria-label="Goals">
     for goal in Goal.all {
       <li>

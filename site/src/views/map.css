@@ -35,12 +35,18 @@ canvas.over-dot { cursor: pointer; }
   height: 34px;
   background:
     linear-gradient(to right, var(--ticks)) center / 100% 2px no-repeat,
-    linear-gradient(to bottom, var(--ticks)) center / 2px 100% no-repeat;
-  filter: drop-shadow(0 0 1.5px black);
+    linear-gradient(to bottom, var(--ticks)) center / 2px 100% no-repeat,
+    radial-gradient(transparent 7px, #05060fc0 8px);
 }
 
 .welcome { inset: 28% 14% auto; color: var(--muted-foreground); text-align: center; text-wrap: balance; }
 .readout { top: 0.4rem; left: 0.4rem; padding: 0.15rem 0.5rem; border-radius: 6px; background: #05060fe0; font-variant-numeric: tabular-nums; }
 
-.legend { display: flex; flex-wrap: wrap; gap: 0.1rem 0.9rem; margin: 0; padding: 0; font-size: 0.9rem; list-style: none; }
+/* The zoom buttons sit in the legend's empty corner, where they hide no dots. */
+.key { position: relative; padding-bottom: 0.9rem; }
+.key > :global(:not(ul)) { right: 0; bottom: 0; }
+
+.legend { display: grid; grid-template-columns: repeat(3, 1fr); gap: 0.15rem 0.4rem; margin: 0; padding: 0; white-space: nowrap; font-size: 0.9rem; list-style: none; }
 .legend li { display: flex; gap: 0.35rem; align-items: center; margin: 0; font-variant-numeric: tabular-nums; }
+
+@media (max-width: 26rem) { .legend { font-size: 0.8rem; } }

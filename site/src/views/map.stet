@@ -43,14 +43,16 @@ pub view AimMap() {
       <div class="frame">
         <Plot/>
         <Overlay/>
-        <buttons.Buttons
-          can_zoom_in={mapping.zoom.scale < mapping.deepest_zoom}
-          can_zoom_out={mapping.zoom.scale > 1.0}
-          on.zoom={mapping.zoom_by(value)}
-        />
       </div>
     </div>
-    <Legend/>
+    <div class="key">
+      <Legend/>
+      <buttons.Buttons
+        can_zoom_in={mapping.zoom.scale < mapping.deepest_zoom}
+        can_zoom_out={mapping.zoom.scale > 1.0}
+        on.zoom={mapping.zoom_by(value)}
+      />
+    </div>
   </section>
 }
 

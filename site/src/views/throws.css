@@ -1,6 +1,6 @@
 /* The list takes whatever height is left, and scrolls inside that. */
 .throws { display: flex; flex: 1; flex-direction: column; }
-ol { flex: 1 0 5.25rem; min-height: 0; margin: 0; padding: 0; overflow-y: auto; list-style: none; contain: size; }
+ol { flex: 1 0 3.5rem; min-height: 0; margin: 0; padding: 0; overflow-y: auto; list-style: none; contain: size; }
 li { margin: 0; }
 .line { display: flex; gap: 0.55rem; align-items: center; width: 100%; min-height: 1.75rem; padding: 0 0.5rem; border-radius: 6px; }
 button.line:hover { background: var(--panel); }
