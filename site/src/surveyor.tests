@@ -1,8 +1,11 @@
 import test_tabs { BrowserTab, becomes_true, css, wait }
+import extra/zoomable/zoom { Zoom }
 import ./helpers {
   click_map, listed_throws, map_color, on_map, open_page, shown_aim, throw_and_skip, throw_count,
   type_aim, verdict,
 }
+import ./rules/dots { Dot }
+import ./rules/fate { Fate, count_of }
 
 with test_tabs
 
@@ -59,4 +62,16 @@ test "clearing asks first, and keeps the player's own throws" {
   wait(1s)
   expect throw_count(tab) == "1 throw"
   expect map_color(tab, on_map(tab, 18.351, 8.743)) == "clear"
+}
+
+// A survey runs as Wasm, and a replay doesn't. Hundreds of these throws are chaotic, so the totals
+// would differ if the two rounded a single number differently.
+test "a survey finds the same endings as single throws do" {
+  set_time_limit(180s)
+  tab = open_page()
+  tab.click("Survey")
+  expect becomes_true(10s, () => tab.is_visible("Survey"))
+  singles = plan_survey([], [], Zoom()).map(aim => Dot.thrown(:twins, aim))
+  expect tab.texts(css(".legend .muted"))
+    == Fate.all.map(fate => count_of(fate, singles).with_commas())
 }

@@ -3,7 +3,7 @@ import ../helpers { type_aim, open_page, verdict }
 
 with test_tabs
 
-// The rules' own tests run natively, and give this chaotic throw the same ending.
+// The rules' own tests, which run outside the browser, give this chaotic throw the same ending.
 const long_story = "Gold escapes after 2,478 years. You and red share an orbit of 8.3 AU."
 
 fn start_long_dance() -> BrowserTab {
