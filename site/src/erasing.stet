@@ -25,8 +25,6 @@ pub action start_over() {
 }
 
 fn erase(question: Str, detail: Str, keeps_own: Bool = true) {
-  claim before logbook.erase(_, _) { dialog.confirm returned true }
-
   couple = game.couple
   if not await dialog.confirm(question, detail: detail, accept: "Clear", is_destructive: true) {
     return

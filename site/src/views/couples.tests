@@ -38,6 +38,9 @@ test "starting over clears only that couple, even in the middle of a throw" {
   throw_and_skip(tab, "-4", "5")
   tab.click("Throw")
   tab.click("Start over")
+  tab.click("Cancel")
+  expect throw_count(tab) == "2 throws"
+  tab.click("Start over")
   tab.click("Clear")
   expect throw_count(tab) == "0 throws"
   tab.reload()
