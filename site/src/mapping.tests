@@ -1,7 +1,7 @@
 import test_tabs { css, wait }
 import ./helpers {
-  type_aim, click_map, is_aimed_near, map, map_color, on_map, open_page, shown_aim, throw_and_skip,
-  throw_count, verdict,
+  type_aim, click_map, is_aimed_near, listed_throws, map, map_color, on_map, open_page, shown_aim,
+  throw_and_skip, throw_count, verdict,
 }
 
 with test_tabs
@@ -52,6 +52,7 @@ test "a click near a dot replays exactly that throw, and adds nothing" {
   throw_and_skip(tab, "-4", "12")
   (x, y) = on_map(tab, -10.0, 2.0)
   click_map(tab, (x + 4.0, y - 3.0))
+  expect tab.texts(css(".readout")) == [listed_throws(tab)[1]]
   expect tab.texts(css(".readout"))[0].ends_with(" -10.003° at 2.007 km/s")
   tab.click("Skip to the end")
   expect verdict(tab) == first_time and shown_aim(tab) == ("-10.003", "2.007")
@@ -110,4 +111,16 @@ test "the wheel and the keys zoom, and Enter replays the dot nearest to the aim"
   type_aim(tab, "0", "6")
   tab.press_in(map, "enter")
   expect shown_aim(tab) == ("-4.000", "5.000") and throw_count(tab) == "2 throws"
+}
+
+test "the axes' labels are level with the aims that they name" {
+  tab = open_page()
+  frame = tab.bounding_box(map)
+  (x, y) = on_map(tab, 20.0, 15.0)
+  (angle, speed) = (
+    tab.bounding_box(css(".angles span", text: "20°")),
+    tab.bounding_box(css(".speeds span", text: "15")),
+  )
+  expect (angle.x + angle.width / 2.0 - frame.x).is_near(x, 1.5)
+  expect (speed.y + speed.height / 2.0 - frame.y).is_near(y, 1.5)
 }

@@ -24,6 +24,16 @@ test "the stars are drawn where they start, each in its color" {
   expect blue.b > 240 and blue.r < 170
 }
 
+// The pair turns counterclockwise, so red has come from the right and gold from the left.
+test "each of the pair has its tail behind it" {
+  tab = open_page()
+  wait(1s)
+  (x, y) = on_sky(tab, 25.0, 0.0)
+  right = tab.color_at(sky, x, y)
+  left = tab.color_at(sky, on_sky(tab, 15.0, 0.0).0, y)
+  expect right.a > 100 and left.a > 100 and left.g > right.g + 30
+}
+
 test "a drag aims, draws its arrow, and throws when it's let go" {
   tab = open_page()
   (x, y) = on_sky(tab, -28.0, 3.5)
