@@ -23,6 +23,8 @@ pub Couple is Json
 // The pair always starts at its widest, with red on top, turning counterclockwise. So an aim is all
 // that it takes to repeat an encounter.
 pub fn Couple.launch(self, aim: Aim) -> Sky {
+  claim result.years == 0.0
+
   mass = @red_mass + @gold_mass
   gap = first_orbit_size * (1.0 + @eccentricity)
   speed = (gravity * mass * (1.0 - @eccentricity) / gap).sqrt()

@@ -19,10 +19,14 @@ pub Ending is Json
 
 // Only this file can make one, so every Encounter on the page keeps these rules.
 pub type Encounter {
+  pub readonly couple: Couple,
+  pub readonly aim: Aim,
   pub readonly earlier: List<Sky>,  // The sky at the launch and after each step, except the last.
   pub readonly last: Sky,
   pub readonly outcome: Outcome,
 }
+  // It starts at the launch, and each sky is one step on from the one before.
+  claim is_path_from(@couple.launch(@aim), @earlier, @last)
   // A pair is declared only when its stars are bound and the third is clearly escaping.
   claim if @outcome is :pair(leaver) {
     is_pair_bound(@last, leaver) and is_clearly_escaping(@last, leaver)
@@ -35,21 +39,39 @@ pub type Encounter {
   // It ends at the first step that it can.
   claim every sky in @earlier { sky.years <= clock_years and judge(sky) is :undecided }
 
+spec fn is_path_from(launch: Sky, earlier: [Sky], last: Sky) -> Bool {
+  skies = earlier + [last]
+  identical(skies[0], launch)
+    and every i in 1..skies.size { identical(skies[i], step(skies[i - 1], launch.energy())) }
+}
+
 pub fn Encounter.new(couple: Couple, aim: Aim) -> Encounter {
+  claim result.couple == couple and result.aim == aim
+
   var sky = couple.launch(aim), earlier = List<Sky>()
   energy = sky.energy()
   while sky.years <= clock_years {
     outcome = judge(sky)
-    if outcome is not :undecided { return Encounter { earlier, last: sky, outcome } }
+    if outcome is not :undecided {
+      return Encounter { couple, aim, earlier, last: sky, outcome }
+    }
+
     earlier.push(sky)
     sky = step(sky, energy)
   }
 
-  Encounter { earlier, last: sky, outcome: :undecided }
+  Encounter { couple, aim, earlier, last: sky, outcome: :undecided }
 }
 
 pub fn Encounter.ending(self) -> Ending {
   claim result.outcome == @outcome
+  claim (result.orbit_size is not none) == (@outcome is :pair(_))
+  claim if @outcome is :pair(leaver) {
+    identical(result.orbit_size, some(orbit_size(@last, leaver).round_to(1)))
+  }
+
+  claim if @outcome is :undecided and @last.years.is_finite() { result.years == 3000 }
+  claim if 0.0 <= @last.years <= 3000.0 { (F64(result.years) - @last.years).abs() <= 0.51 }
 
   Ending {
     outcome: @outcome,
