@@ -8,6 +8,11 @@ import ./verdict { Outcome, have_parted, is_clearly_escaping, is_pair_bound, jud
 
 pub const clock_years = 3000.0
 
+// In the middle of a near collision, the steps' tiny errors are magnified for a moment, and a pair
+// can seem several times tighter than it is. So the referee waits until the sky's energy is this
+// near to what it was at the launch. A couple's own orbit has an energy of about 2.
+const energy_slack = 0.001
+
 // The figures are rounded as they're shown, so that a goal is judged by what the player can read.
 pub data Ending {
   outcome: Outcome,
@@ -34,10 +39,19 @@ pub type Encounter {
   claim if @outcome is :scattered {
     have_parted(@last, :red) and have_parted(@last, :gold) and have_parted(@last, :blue)
   }
+  // No ending is declared from a sky that has gained or lost energy since the launch.
+  claim @outcome is :undecided or has_kept_energy(@couple.launch(@aim), @last)
   // An encounter is undecided if it outlasts the clock, and only then.
   claim (@outcome is :undecided) == not (@last.years <= clock_years)
   // It ends at the first step that it can.
-  claim every sky in @earlier { sky.years <= clock_years and judge(sky) is :undecided }
+  claim every sky in @earlier {
+    sky.years <= clock_years
+      and (judge(sky) is :undecided or not has_kept_energy(@couple.launch(@aim), sky))
+  }
+
+spec fn has_kept_energy(launch: Sky, sky: Sky) -> Bool {
+  (sky.energy() - launch.energy()).abs() <= 0.001
+}
 
 spec fn is_path_from(launch: Sky, earlier: [Sky], last: Sky) -> Bool {
   skies = earlier + [last]
@@ -52,7 +66,7 @@ pub fn Encounter.new(couple: Couple, aim: Aim) -> Encounter {
   energy = sky.energy()
   while sky.years <= clock_years {
     outcome = judge(sky)
-    if outcome is not :undecided {
+    if outcome is not :undecided and (sky.energy() - energy).abs() <= energy_slack {
       return Encounter { couple, aim, earlier, last: sky, outcome }
     }
 

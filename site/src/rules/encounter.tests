@@ -43,6 +43,23 @@ test "any throw ends, keeps its energy and never runs backward" (couple: Couple,
   for i in 1..skies.size { expect skies[i - 1].years < skies[i].years }
 }
 
+// A sweep of three million throws found these. Each has a step that lands in the middle of a near
+// collision, where the pair once seemed tighter than it was: 2.1 AU in place of 10.2 for the first.
+test "a verdict's orbit is the one that the pair goes on to keep, even after a near collision" {
+  (couple, angle, speed) = each(
+    (Couple.twins, 8742, 2818),
+    (Couple.twins, 9189, 2418),
+    (Couple.uneven, 4544, 7769),
+    (Couple.uneven, -5394, 6577),
+    (Couple.oval, -59, 4873),
+  )
+  encounter = Encounter(couple, Aim { angle, speed })
+  :pair(leaver) = encounter.outcome else panic("each of these ends in a pair")
+  later = after(encounter.earlier[0], encounter.last.years + 500.0)
+  expect (encounter.ending().orbit_size else 0.0).is_near(orbit_size(later, leaver), 0.1)
+  expect is_still_true_much_later(encounter)
+}
+
 // A plain model, which shares no code with the page's: Runge and Kutta's method, in tiny steps.
 fn plain_rates(masses: [F64], state: [Vector]) -> List<Vector> {
   var rates: List<Vector> = [state[3], state[4], state[5], Vector {}, Vector {}, Vector {}]
