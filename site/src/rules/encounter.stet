@@ -32,6 +32,8 @@ pub type Encounter {
 }
   // It starts at the launch, and each sky is one step on from the one before.
   claim is_path_from(@couple.launch(@aim), @earlier, @last)
+  // An ending is the referee's, so all that fairness.stet proves of the referee holds for it.
+  claim @outcome is :undecided or judge(@last) == @outcome
   // A pair is declared only when its stars are bound and the third is clearly escaping.
   claim if @outcome is :pair(leaver) {
     is_pair_bound(@last, leaver) and is_clearly_escaping(@last, leaver)

@@ -1,3 +1,4 @@
+import ./fairness { is_ordinary }
 import ./helpers { after }
 import ./sky { Body, Star, gravity }
 import ./vector { Vector }
@@ -41,6 +42,12 @@ test "any throw ends, keeps its energy and never runs backward" (couple: Couple,
   skies = encounter.earlier
   expect encounter.last.energy().is_near(skies[0].energy(), 1e-3)
   for i in 1..skies.size { expect skies[i - 1].years < skies[i].years }
+}
+
+test "real encounters end within the limits that the claims about harm assume" {
+  set_time_limit(120s)
+  couple = each(Couple.twins, Couple.uneven, Couple.oval)
+  for aim in spread_of_aims() { expect is_ordinary(Encounter(couple, aim).last) }
 }
 
 // A sweep of three million throws found these. Each has a step that lands in the middle of a near
