@@ -22,6 +22,26 @@ const shot_seconds = 0.6
 const closest_view = 16.0
 
 pub fn Film.new(encounter: Encounter) -> Film {
+  spec verdict = encounter.earlier.size
+
+  // It shows every step of the encounter, in order, starting at once.
+  claim result.frames.size > verdict and result.frames[0].seconds == 0.0
+  claim every i in 0..verdict { identical(result.frames[i].sky, encounter.earlier[i]) }
+
+  // The verdict is the encounter's, and comes as its last step is shown.
+  claim identical(result.frames[verdict], Frame {
+    seconds: result.verdict_seconds,
+    sky: encounter.last,
+  })
+
+  claim identical(result.ending, encounter.ending())
+
+  // An undecided film stops there. In any other, the stars fly on under the same gravity.
+  claim (result.frames.size == verdict + 1) == (encounter.outcome is :undecided)
+  claim every i in verdict + 1..result.frames.size {
+    identical(result.frames[i].sky, step(result.frames[i - 1].sky, encounter.last.energy()))
+  }
+
   var frames = List<Frame>()
   for sky in encounter.earlier { add_frame(edit frames, sky) }
   add_frame(edit frames, encounter.last)
@@ -58,13 +78,29 @@ fn spread(sky: Sky) -> F64 {
 
 // The goodbye always lasts two seconds, and slows to a stop.
 fn add_goodbye(edit frames: List<Frame>, last: Sky) {
+  proved require frames.size > 0 and identical(frames[frames.size - 1].sky, last)
+  claim frames.size > (old frames).size
+  claim every i in 0..(old frames).size { identical(frames[i], (old frames)[i]) }
+  claim every i in (old frames).size..frames.size {
+    identical(frames[i].sky, step(frames[i - 1].sky, last.energy()))
+  }
+
   var skies: List<Sky> = [step(last, last.energy())]
   while skies.size < 300 and spread(skies[skies.size - 1]) < 1.7 * spread(last) {
+    invariant skies.size > 0 and identical(skies[0], step(last, last.energy()))
+    invariant every i in 1..skies.size { identical(skies[i], step(skies[i - 1], last.energy())) }
+
     skies.push(step(skies[skies.size - 1], last.energy()))
   }
 
   start = frames[frames.size - 1].seconds
   for i, sky in skies {
+    invariant frames.size == (old frames).size + i
+    invariant every k in 0..(old frames).size { identical(frames[k], (old frames)[k]) }
+    invariant every k in (old frames).size..frames.size {
+      identical(frames[k].sky, skies[k - (old frames).size])
+    }
+
     left = 1.0 - F64(i + 1) / F64(skies.size)
     frames.push(Frame { seconds: start + 2.0 * (1.0 - left.sqrt()), sky })
   }
@@ -74,6 +110,11 @@ pub fn Film.seconds(self) -> F64 { @frames[@frames.size - 1].seconds }
 
 // The position of the latest frame that has been reached by this time.
 pub fn Film.index_at(self, seconds: F64) -> Int {
+  claim result == 0 or @frames[result].seconds <= seconds
+  claim if @frames.get(result + 1) is some(next) and @frames[0].seconds <= seconds {
+    not (next.seconds <= seconds)
+  }
+
   max(0, @frames.partition_point(frame => frame.seconds <= seconds) - 1)
 }
 

@@ -25,3 +25,27 @@ test "a film runs from the launch to the verdict, and keeps the stars in sight" 
     }
   }
 }
+
+// The second is undecided, and the third has a step in the middle of a near collision.
+test "each step is on show at its own moment, and between two steps the stars are midway" {
+  set_time_limit(120s)
+  (couple, angle, speed) = each(
+    (Couple.uneven, 2000, 2000),
+    (Couple.twins, -24_000, 2000),
+    (Couple.twins, 8742, 2818),
+    (Couple.oval, 36_000, 19_000),
+  )
+  film = Film(Encounter(couple, Aim { angle, speed }))
+  for i in 1..film.frames.size {
+    (before, after) = (film.frames[i - 1], film.frames[i])
+    expect before.seconds < after.seconds
+    expect film.index_at(after.seconds) == i and film.sky_at(after.seconds) == after.sky
+
+    midway = film.sky_at((before.seconds + after.seconds) / 2.0)
+    expect midway.years.is_near((before.sky.years + after.sky.years) / 2.0, 1e-6)
+    for star in Star.all {
+      middle = (before.sky.body(star).position + after.sky.body(star).position) / 2.0
+      expect (midway.body(star).position - middle).length() < 1e-6
+    }
+  }
+}

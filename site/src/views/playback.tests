@@ -1,5 +1,8 @@
 import test_tabs { BrowserTab, css, role, wait }
-import ../helpers { type_aim, open_page, verdict }
+import ../helpers { listed_throws, type_aim, open_page, verdict }
+import ../rules/aim { Aim }
+import ../rules/encounter { Encounter }
+import ../rules/film { Film }
 
 with test_tabs
 
@@ -41,6 +44,18 @@ test "the ending is the same whether it's hurried to, skipped to or slid to" {
 
   expect verdict(tab).last() == long_story
   expect clock(tab) == "Year 2,478 of 3,000"
+}
+
+test "the ending is told as the referee's step is reached, and not a moment before" {
+  film = Film(Encounter(:twins, Aim { angle: -30_000, speed: 2000 }))
+  just_before = (film.verdict_seconds / film.seconds() * 1000.0).floor().to_int_clamped()
+  tab = start_long_dance()
+  tab.click("Pause")
+  tab.type("Place in the encounter", "{just_before}")
+  expect verdict(tab) == [] and listed_throws(tab) == ["Dancing… -30.000° at 2.000 km/s"]
+  tab.type("Place in the encounter", "{just_before + 1}")
+  expect verdict(tab).last() == long_story and clock(tab) == "Year 2,478 of 3,000"
+  expect listed_throws(tab) == ["Stole red -30.000° at 2.000 km/s"]
 }
 
 test "watching again starts from the launch, with no verdict yet" {
