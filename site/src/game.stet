@@ -3,16 +3,16 @@ import ./logbook
 import ./rules/aim { Aim }
 import ./rules/couple { Couple }
 import ./rules/dots { Dot }
-import ./rules/film { Film }
 import ./rules/goals { Goal }
-
-pub var couple = Couple.twins
+import ./rules/scene { Scene }
 
 // The first aim leads to a good long tangle, which ends with the gold star stolen.
-pub var aim = Aim { angle: -14_000, speed: 2500 }
+var scene = Scene.aiming(:twins, Aim { angle: -14_000, speed: 2500 })
 
-// This is none while the player is aiming.
-pub var film: Frozen<Film>? = none
+pub live couple = @scene.couple
+pub live aim = @scene.aim
+pub live film = @scene.film
+
 pub var seconds = 0.0
 pub var is_playing = false
 pub var is_fast = false
@@ -25,21 +25,26 @@ pub live throw_count = @dots.size + if logbook.dot_in_flight is none { 0 } else 
 pub live winners = Map.of(Goal.all, goal => (goal, goal.winner(@own_dots)))
 pub live goals_won_here = Goal.all.filter(goal => @winners[goal]?.aim == @aim)
 
-pub fn set_aim(new_aim: Aim) {
-  logbook.tell_ending()
-  @aim = new_aim
-  @film = none
-  @is_playing = false
-}
+pub fn set_aim(new_aim: Aim) { show(Scene.aiming(@couple, new_aim)) }
 
-pub fn set_couple(new_couple: Couple) {
-  aim_again()
-  @couple = new_couple
+pub fn set_couple(new_couple: Couple) { show(Scene.aiming(new_couple, @aim)) }
+
+// Moving on tells the ending of any throw that was being watched.
+fn show(take next: Scene) {
+  logbook.tell_ending()
+  @is_playing = next.film is not none
+  @seconds = 0.0
+  @scene = next
 }
 
 // The dot is added now, so that it's there however the film is interrupted.
 pub fn throw() {
-  claim logbook.add_throw.calls.size == 1
+  claim logbook.add_throw.calls.size == 1 and replay.calls.size == 1
+
+  // The dot is the one for the couple and aim on show, and it's that dot's film which is played.
+  claim before logbook.add_throw(added) {
+    identical(added, Dot.thrown(old @scene.couple, old @scene.aim)) and replay(added) returned _
+  }
 
   dot = Dot.thrown(@couple, @aim)
   replay(dot)
@@ -48,12 +53,11 @@ pub fn throw() {
 
 pub fn replay(dot: Dot) {
   claim logbook.add_throw never called
+  claim @scene.couple == dot.couple and @scene.aim == dot.aim
+  claim @scene.film is not none and @seconds == 0.0 and @is_playing
 
-  set_aim(dot.aim)
-  @film = Frozen.of(Film(dot.replay()))
-  @seconds = 0.0
-  @is_playing = true
   Window.scroll_into_view("sky")  // On a phone, the dot that was chosen may be far below it.
+  show(Scene.replaying(dot))
 }
 
 task play {
