@@ -3,32 +3,51 @@
 import page
 import storage
 import ./rules/couple { Couple }
-import ./rules/dots { Dot, Thrower, Volley, dots_of }
+import ./rules/dots { Dot, Thrower, Volley, copies, dots_of }
+import ./rules/shelf { dot_under, next_volley, own_volleys, times_told, told_volleys }
 
 live saved = storage.records<Volley>("volleys-1")
 
 // A throw is saved as it's made, but its ending is kept quiet while the player is watching it.
 var secret_key: Text? = none
 
-live told = @saved.all.keys()
-  .filter(key => key != @secret_key)
-  .filter_map(key => @saved.all.get(key))
-  .sorted_by(volley => volley.number)
+live told = told_volleys(@saved.all, @secret_key)
 
-pub live dot_in_flight = dot_under(@secret_key)
-
-fn dot_under(key: Text?) -> Dot? { (try @saved.all.get(try key)).dots.first() }
+pub live dot_in_flight = dot_under(@saved.all, @secret_key)
 
 // The dots whose endings have been told, oldest first.
-pub fn dots(couple: Couple) -> List<Dot> { dots_of(@told, couple) }
+pub fn dots(couple: Couple) -> List<Dot> {
+  claim every dot: Dot {
+    copies(dot, result)
+      == if dot.couple == couple { times_told(dot, @saved.all, @secret_key, false) } else { 0 }
+  }
 
-pub fn own_dots(couple: Couple) -> List<Dot> {
-  dots_of(@told.filter(volley => volley.thrower is :player), couple)
+  dots_of(@told, couple)
 }
 
-pub fn add_throw(dot: Dot) { @secret_key = add(:player, [dot]) }
+pub fn own_dots(couple: Couple) -> List<Dot> {
+  claim every dot: Dot {
+    copies(dot, result)
+      == if dot.couple == couple { times_told(dot, @saved.all, @secret_key, true) } else { 0 }
+  }
 
-pub fn add_survey(take found: List<Dot>) { _ = add(:survey, found) }
+  dots_of(own_volleys(@told), couple)
+}
+
+pub fn add_throw(dot: Dot) {
+  claim save.calls.size == 1
+  claim before save(_, volley) { volley.thrower is :player and identical(volley.dots, [dot]) }
+  claim @secret_key is some(secret) and save(key: secret) called
+
+  @secret_key = add(:player, [dot])
+}
+
+pub fn add_survey(take found: List<Dot>) {
+  claim save.calls.size == 1
+  claim before save(_, volley) { volley.thrower is :survey and identical(volley.dots, found) }
+
+  _ = add(:survey, found)
+}
 
 // Removes one couple's dots: all of them, or just those that surveys made.
 pub fn erase(couple: Couple, keeps_own: Bool) {
@@ -41,8 +60,16 @@ pub fn erase(couple: Couple, keeps_own: Bool) {
 pub fn tell_ending() { @secret_key = none }
 
 fn add(thrower: Thrower, take new_dots: List<Dot>) -> Text {
+  // Each volley is the newest, and has a new random key, so it never replaces another.
+  claim before save(key, volley) {
+    (every _, other in old @saved.all { other.number < volley.number }) and page.uuid returned key
+  }
+
+  volley = next_volley(@saved.all, thrower, new_dots)
   key = page.uuid()
-  latest = @saved.all.map((_, volley) => volley.number).max() else 0
-  @saved.set(key, Volley { thrower, number: latest + 1, dots: new_dots })
+  save(key, volley)
   key
 }
+
+// A claim can't name storage's own calls, so they go through here.
+fn save(key: Str, take volley: Volley) { @saved.set(key, volley) }

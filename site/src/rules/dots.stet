@@ -40,10 +40,17 @@ pub Thrower is Json
 pub data Volley { thrower: Thrower, number: Int, dots: List<Dot> }
 pub Volley is Json
 
+pub spec fn copies(dot: Dot, dots: [Dot]) -> Int { dots.count(other => identical(other, dot)) }
+
 fn Volley.dots_for(self, couple: Couple) -> List<Dot> { @dots.filter(dot => dot.couple == couple) }
 
 // The dots on one couple's map.
 pub fn dots_of(volleys: [Volley], couple: Couple) -> List<Dot> {
+  claim every dot: Dot {
+    copies(dot, result)
+      == if dot.couple == couple { volleys.sum(volley => copies(dot, volley.dots)) } else { 0 }
+  }
+
   volleys.flat_map(volley => volley.dots_for(couple))
 }
 
