@@ -4,8 +4,12 @@ import widgets/dialog
 import widgets/tabs
 import widgets/toasts
 import widgets/tooltips
+import ./erasing
+import ./game
 import ./keys
+import ./logbook
 import ./sharing
+import ./surveyor
 import ./views/controls { Controls }
 import ./views/couples { CoupleTabs }
 import ./views/goals { Goals }
@@ -15,6 +19,13 @@ import ./views/stage { Stage }
 import ./views/throws { Throws }
 
 const config = site.Config { base: "./", wasm: ["site/src/rules/encounter"] }
+
+// Dots come only from a throw or a survey, and go only by way of the function that asks first.
+claim never uses logbook.add_throw except [game.throw]
+claim never uses logbook.add_survey except [surveyor.survey]
+claim never uses logbook.erase except [erasing.erase]
+claim never uses logbook.save except [logbook.add_throw, logbook.add_survey]
+claim never uses logbook.forget except [logbook.erase]
 
 task open_link { sharing.follow_link() }
 

@@ -1,4 +1,4 @@
-import test_tabs { BrowserTab, css, open_tab }
+import test_tabs { BrowserTab, css, open_tab, wait }
 
 // Few frames a second make a film quick to test.
 pub fn open_page(address: Str = "/") -> BrowserTab {
@@ -68,3 +68,11 @@ pub fn map_color(tab: BrowserTab, pixel: (F64, F64)) -> Text {
 }
 
 pub fn throw_count(tab: BrowserTab) -> Text { tab.texts(css("#throw-count")).join("") }
+
+pub fn choose_couple(tab: BrowserTab, title: Str) { tab.click(css("[role=tab]", showing: title)) }
+
+pub fn survey_briefly(tab: BrowserTab) {
+  tab.click("Survey")
+  wait(200ms)
+  tab.click("Stop")
+}

@@ -4,7 +4,7 @@ import page
 import storage
 import ./rules/couple { Couple }
 import ./rules/dots { Dot, Thrower, Volley, copies, dots_of }
-import ./rules/shelf { dot_under, next_volley, own_volleys, times_told, told_volleys }
+import ./rules/shelf { dot_under, is_erased, next_volley, own_volleys, times_told, told_volleys }
 
 live saved = storage.records<Volley>("volleys-1")
 
@@ -51,9 +51,19 @@ pub fn add_survey(take found: List<Dot>) {
 
 // Removes one couple's dots: all of them, or just those that surveys made.
 pub fn erase(couple: Couple, keeps_own: Bool) {
+  claim before forget(key) {
+    (old @saved.all).get(key) is some(volley) and is_erased(volley, couple, keeps_own)
+  }
+
+  claim every key, volley in old @saved.all {
+    if is_erased(volley, couple, keeps_own) { forget(key) called }
+  }
+
+  claim save never called
+
   for key, volley in copy @saved.all {
     if keeps_own and volley.thrower is :player { continue }
-    if volley.dots.any(dot => dot.couple == couple) { @saved.remove(key) }
+    if volley.dots.any(dot => dot.couple == couple) { forget(key) }
   }
 }
 
@@ -73,3 +83,4 @@ fn add(thrower: Thrower, take new_dots: List<Dot>) -> Text {
 
 // A claim can't name storage's own calls, so they go through here.
 fn save(key: Str, take volley: Volley) { @saved.set(key, volley) }
+fn forget(key: Str) { @saved.remove(key) }

@@ -1,8 +1,8 @@
 import test_tabs { BrowserTab, becomes_true, css, wait }
 import extra/zoomable/zoom { Zoom }
 import ./helpers {
-  click_map, listed_throws, map_color, on_map, open_page, shown_aim, throw_and_skip, throw_count,
-  type_aim, verdict,
+  click_map, listed_throws, map_color, on_map, open_page, shown_aim, survey_briefly, throw_and_skip,
+  throw_count, type_aim, verdict,
 }
 import ./rules/dots { Dot }
 import ./rules/fate { Fate, count_of }
@@ -12,12 +12,6 @@ with test_tabs
 fn legend_total(tab: BrowserTab) -> Int {
   tab.texts(css(".legend .muted"))
     .sum(count => count.replace(",", "").to_int() else panic("a count"))
-}
-
-fn survey_briefly(tab: BrowserTab) {
-  tab.click("Survey")
-  wait(200ms)
-  tab.click("Stop")
 }
 
 test "a survey adds 2,000 dots, and a throw that's made during it adds one more" {

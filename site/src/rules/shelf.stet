@@ -1,6 +1,7 @@
-// The saved volleys, each under its own key: which dots they show, and what a new one does to
-// those. logbook.stet does the saving. Nothing here depends on the order that storage keeps them
+// The saved volleys, each under its own key: which dots they show, and what adding and erasing do
+// to those. logbook.stet does the saving. Nothing here depends on the order that storage keeps them
 // in.
+import ./couple { Couple }
 import ./dots { Dot, Thrower, Volley, copies }
 
 pub type Shelf = Map<Text, Volley>
@@ -80,4 +81,39 @@ pub proof fn saving_adds_each_dot_once(
   // While it's secret it adds nothing, and is the dot in flight.
   claim times_told(dot, after, key, only_own) == times_told(dot, before, none, only_own)
   claim identical(dot_under(after, key), volley.dots.first())
+}
+
+pub spec fn is_erased(volley: Volley, couple: Couple, keeps_own: Bool) -> Bool {
+  volley.dots.any(dot => dot.couple == couple) and not (keeps_own and volley.thrower is :player)
+}
+
+// Erasing a couple empties its map, or leaves just the player's own dots, and all of those. The
+// other maps lose nothing, as long as no volley mixes couples, which none does that's made by a
+// throw or a survey.
+pub proof fn erasing_leaves_the_rest(
+  before: Shelf,
+  after: Shelf,
+  couple: Couple,
+  keeps_own: Bool,
+  dot: Dot,
+  only_own: Bool,
+) {
+  require is_permutation(
+    after.entry_list(),
+    before.entry_list().filter(entry => not is_erased(entry.value, couple, keeps_own)),
+  )
+
+  left = times_told(dot, after, none, only_own)
+  claim if dot.couple == couple {
+    left == if keeps_own { times_told(dot, before, none, true) } else { 0 }
+  }
+
+  claim if dot.couple != couple
+      and (every _, volley in before {
+        every a in volley.dots {
+          every b in volley.dots { a.couple == b.couple }
+        }
+      }) {
+    left == times_told(dot, before, none, only_own)
+  }
 }

@@ -1,11 +1,10 @@
-import test_tabs { BrowserTab, css, role, wait }
+import test_tabs { role, wait }
 import ../helpers {
-  listed_throws, map_color, on_map, open_page, throw_and_skip, throw_count, type_aim, verdict,
+  choose_couple, listed_throws, map_color, on_map, open_page, survey_briefly, throw_and_skip,
+  throw_count, type_aim, verdict,
 }
 
 with test_tabs
-
-fn choose_couple(tab: BrowserTab, title: Str) { tab.click(css("[role=tab]", showing: title)) }
 
 test "each couple has its own map, its own goals and its own endings" {
   tab = open_page()
@@ -29,6 +28,20 @@ test "leaving a couple stops its survey, and none of it lands on the next map" {
   choose_couple(tab, "Odd couple")
   wait(2s)
   expect throw_count(tab) == "0 throws" and tab.is_visible("Survey")
+}
+
+test "clearing one couple's surveys leaves another's" {
+  tab = open_page()
+  survey_briefly(tab)
+  twins_count = throw_count(tab)
+  choose_couple(tab, "Odd couple")
+  survey_briefly(tab)
+  tab.click("Clear the surveys")
+  tab.click("Clear")
+  tab.reload()
+  expect throw_count(tab) == twins_count and twins_count != "0 throws"
+  choose_couple(tab, "Odd couple")
+  expect throw_count(tab) == "0 throws"
 }
 
 test "starting over clears only that couple, even in the middle of a throw" {
