@@ -22,7 +22,9 @@ const config = site.Config { base: "./", wasm: ["site/src/rules/encounter"] }
 
 // Dots come only from a throw or a survey, and go only by way of the function that asks first.
 claim never uses logbook.add_throw except [game.throw]
-claim never uses logbook.add_survey except [surveyor.survey]
+claim never uses logbook.add_survey except [surveyor.throw_volley]
+claim never uses surveyor.throw_volley except [surveyor.throw_plan]
+claim never uses surveyor.throw_plan except [surveyor.survey]
 claim never uses logbook.erase except [erasing.erase]
 claim never uses logbook.save except [logbook.add_throw, logbook.add_survey]
 claim never uses logbook.forget except [logbook.erase]

@@ -52,7 +52,10 @@ pub const map = css("#map")
 
 // Where an aim is on the whole map, which spans 74.88 degrees and 18.72 km/s.
 pub fn on_map(tab: BrowserTab, degrees: F64, speed: F64) -> (F64, F64) {
-  size = tab.bounding_box(map).width
+  on_map_of_size(tab.bounding_box(map).width, degrees, speed)
+}
+
+pub fn on_map_of_size(size: F64, degrees: F64, speed: F64) -> (F64, F64) {
   (size * (0.5 + degrees / 74.88), size * (0.5 - (speed - 10.0) / 18.72))
 }
 

@@ -1,11 +1,13 @@
 import test_tabs { BrowserTab, becomes_true, css, wait }
 import extra/zoomable/zoom { Zoom }
 import ./helpers {
-  click_map, listed_throws, map_color, on_map, open_page, shown_aim, survey_briefly, throw_and_skip,
-  throw_count, type_aim, verdict,
+  choose_couple, click_map, listed_throws, map, map_color, on_map, on_map_of_size, open_page,
+  shown_aim, survey_briefly, throw_and_skip, throw_count, type_aim, verdict,
 }
+import ./rules/couple { Couple }
 import ./rules/dots { Dot }
-import ./rules/fate { Fate, count_of }
+import ./rules/fate { Fate, count_of, fate_of }
+import ./rules/wording { headline, story }
 
 with test_tabs
 
@@ -58,14 +60,47 @@ test "clearing asks first, and keeps the player's own throws" {
   expect map_color(tab, on_map(tab, 18.351, 8.743)) == "clear"
 }
 
-// A survey runs as Wasm, and a replay doesn't. Hundreds of these throws are chaotic, so the totals
-// would differ if the two rounded a single number differently.
-test "a survey finds the same endings as single throws do" {
-  set_time_limit(180s)
-  tab = open_page()
+fn survey_in_full(tab: BrowserTab) {
   tab.click("Survey")
   expect becomes_true(10s, () => tab.is_visible("Survey"))
-  singles = plan_survey([], [], Zoom()).map(aim => Dot.thrown(:twins, aim))
+}
+
+// A survey runs as Wasm, a replay as JavaScript and this test as native code. Hundreds of these
+// throws are chaotic, so they'd end differently if any of the three rounded one number differently.
+test "a survey finds the same ending for each aim as a single throw does, and as its replay does" {
+  set_time_limit(300s)
+  couple = each(Couple.twins, Couple.uneven, Couple.oval)
+  tab = open_page()
+  choose_couple(tab, couple.title)
+  survey_in_full(tab)
+  singles = plan_survey([], [], Zoom()).map(aim => Dot.thrown(couple, aim))
   expect tab.texts(css(".legend .muted"))
     == Fate.all.map(fate => count_of(fate, singles).with_commas())
+
+  size = tab.bounding_box(map).width
+  for dot in singles {
+    pixel = on_map_of_size(size, dot.aim.degrees(), dot.aim.km_per_second())
+    expect (dot.aim, map_color(tab, pixel)) == (dot.aim, "{fate_of(dot.ending).color}")
+  }
+
+  decided = singles.filter(dot => dot.ending.outcome is not :undecided)
+  for dot in decided.sorted_by(dot => -dot.ending.years)[..10] {
+    click_map(tab, on_map(tab, dot.aim.degrees(), dot.aim.km_per_second()))
+    tab.click("Skip to the end")
+    expect verdict(tab) == [headline(fate_of(dot.ending)), story(dot.ending)]
+  }
+}
+
+test "two tabs that survey at the same time, while one throws, keep every dot" {
+  set_time_limit(120s)
+  (one, other) = (open_page(), open_page())
+  one.click("Survey")
+  other.click("Survey")
+  wait(200ms)
+  throw_and_skip(other, "-4", "5")
+  expect becomes_true(10s, () => one.is_visible("Survey") and other.is_visible("Survey"))
+  wait(1s)
+  expect throw_count(one) == "4,001 throws" and throw_count(other) == "4,001 throws"
+  one.reload()
+  expect throw_count(one) == "4,001 throws"
 }
