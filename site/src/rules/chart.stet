@@ -37,10 +37,38 @@ pub fn aim_at(place: Vector, zoom: Zoom) -> Aim {
 
 pub fn is_in_frame(place: Vector) -> Bool { 0.0 <= place.x <= 1.0 and 0.0 <= place.y <= 1.0 }
 
+spec fn distance_to(dot: Dot, place: Vector, zoom: Zoom) -> F64 {
+  (place_of(dot.aim, zoom) - place).length()
+}
+
 // The nearest dot in the frame that's within reach of a place.
 pub fn dot_near(dots: [Dot], place: Vector, reach: F64, zoom: Zoom) -> Dot? {
+  claim if result is some(chosen) {
+    (any dot in dots { identical(dot, chosen) })
+      and is_in_frame(place_of(chosen.aim, zoom))
+      and distance_to(chosen, place, zoom) <= reach
+  }
+
+  // No dot in the frame is nearer, and none that's within reach is missed.
+  claim every dot in dots {
+    if is_in_frame(place_of(dot.aim, zoom)) and distance_to(dot, place, zoom) <= reach {
+      result is some(chosen) and distance_to(chosen, place, zoom) <= distance_to(dot, place, zoom)
+    }
+  }
+
   var nearest: Dot? = none, least = reach
-  for dot in dots {
+  for at, dot in dots {
+    invariant match nearest {
+      some(chosen) => least == distance_to(chosen, place, zoom) and least <= reach
+      none => identical(least, reach)
+    }
+
+    invariant every seen in dots[..at] {
+      if is_in_frame(place_of(seen.aim, zoom)) and distance_to(seen, place, zoom) <= reach {
+        nearest is not none and least <= distance_to(seen, place, zoom)
+      }
+    }
+
     its_place = place_of(dot.aim, zoom)
     distance = (its_place - place).length()
     if distance <= least and is_in_frame(its_place) { (nearest, least) = (some(dot), distance) }

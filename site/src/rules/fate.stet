@@ -17,6 +17,7 @@ pub fn fate_of(ending: Ending) -> Fate {
   claim (result is :undecided) == (ending.outcome is :undecided)
   claim (result is :stole_red) == (ending.outcome is :pair(:gold))
   claim (result is :stole_gold) == (ending.outcome is :pair(:red))
+  claim (result is :scattered) == (ending.outcome is :scattered)
 
   match ending.outcome {
     :pair(:gold) => :stole_red

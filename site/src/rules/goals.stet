@@ -18,6 +18,16 @@ pub fn Goal.winner(self, throws: [Dot]) -> Dot? {
   // No goal but outlasting the clock is won by an encounter that was never decided.
   claim if result is some(dot) { (dot.ending.outcome is :undecided) == (self is :last_dance) }
 
+  // The winner is the first throw that met the goal, and no win is overlooked.
+  claim match result {
+    some(dot) => any i in 0..throws.size {
+      identical(dot, throws[i])
+        and @is_met(dot, throws[..i])
+        and every k in 0..i { not @is_met(throws[k], throws[..k]) }
+    }
+    none => every i in 0..throws.size { not @is_met(throws[i], throws[..i]) }
+  }
+
   for i, dot in throws {
     if @is_met(dot, throws[..i]) { return dot }
   }

@@ -9,3 +9,7 @@ pub fn read_link_code(code: Str) -> (Couple, Aim)? {
   aim = Aim { angle: try Angle.of(try angle.to_int()), speed: try Speed.of(try speed.to_int()) }
   (try Couple.from_name(name), aim)
 }
+
+pub proof fn a_link_loses_nothing(couple: Couple, aim: Aim) {
+  claim read_link_code(link_code(couple, aim)) == some((couple, aim))
+}
