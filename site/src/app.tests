@@ -52,6 +52,15 @@ test "the keys throw, skip and go back to aiming, and a held key throws once" {
   expect verdict(tab) == []
 }
 
+test "Enter throws once, however long it's held" {
+  tab = open_page()
+  tab.focus(each("Throw", "Speed in km/s"))
+  tab.key_down("enter")
+  tab.key_repeat("enter")
+  tab.key_up("enter")
+  expect throw_count(tab) == "1 throw"
+}
+
 test "keys do nothing in a field or behind the help, and Enter in a field throws" {
   tab = open_page()
   tab.press_in("Aim in °", "t")

@@ -1,5 +1,7 @@
 import test_tabs { BrowserTab, role, wait }
-import ./helpers { is_aimed_near, on_sky, open_page, point_at_sky, shown_aim, sky, verdict }
+import ./helpers {
+  is_aimed_near, on_sky, open_page, point_at_sky, shown_aim, sky, throw_count, verdict,
+}
 
 with test_tabs
 
@@ -43,7 +45,16 @@ test "a drag aims, draws its arrow, and throws when it's let go" {
   expect is_aimed_near(tab, 16.26, 10.0) and not is_watching(tab)
   expect tab.color_at(sky, x, y).a > 150
   tab.pointer_up()
-  expect is_watching(tab)
+  expect is_watching(tab) and throw_count(tab) == "1 throw"
+}
+
+test "a key that throws during a drag makes the only throw" {
+  tab = open_page()
+  draw_arrow(tab)
+  tab.press("t")
+  point_at_sky(tab, -16.0, -7.0)
+  tab.pointer_up()
+  expect throw_count(tab) == "1 throw" and is_aimed_near(tab, 16.26, 10.0) and is_watching(tab)
 }
 
 test "a tap aims without throwing" {

@@ -1,0 +1,126 @@
+import random
+import test_tabs { BrowserTab, css, role, wait }
+import ./helpers {
+  choose_couple, listed_throws, open_page, shown_aim, survey_briefly, throw_count, type_aim,
+  verdict,
+}
+import ./rules/fate { fate_of }
+import ./rules/wording { aim_text, story }
+
+with test_tabs
+
+type Move = throw | finish | replay | switch_couple | survey | clear_surveys | start_over | reload
+
+// Throws come up most, so that the other moves have something to act on.
+const moves: List<Move> = Move.all + [Move.throw, :throw, :throw, :replay]
+
+// With so few, the same aim is often thrown twice.
+const aims = [
+  Aim { angle: -4000, speed: 5000 },
+  Aim { angle: -4000, speed: 12_000 },
+  Aim { angle: -10_000, speed: 17_000 },
+]
+
+// A plain model of the page, which knows nothing of volleys or keys.
+data Model {
+  couple: Couple = :twins,
+  throws: List<Dot> = [],
+  surveyed: List<Int> = [0, 0, 0],
+  is_dancing: Bool = false,  // The last throw's ending hasn't been told.
+}
+
+fn Model.throws_here(self) -> List<Dot> { @throws.filter(dot => dot.couple == @couple) }
+
+fn Model.count(self) -> Int { @throws_here().size + @surveyed[Int(@couple)] }
+
+fn Model.list(self) -> List<Text> {
+  newest_first = @throws_here().reversed()
+  if newest_first.is_empty() { return ["None yet. Each one will be here to watch again."] }
+  List.filled_by(newest_first.size, i => {
+    label = if i == 0 and @is_dancing { "Dancing…" } else { fate_of(newest_first[i].ending).label }
+    "{label} {aim_text(newest_first[i].aim)}"
+  })
+}
+
+fn shown_count(tab: BrowserTab) -> Int {
+  throw_count(tab).cut(' ').0.replace(",", "").to_int() else panic("a count")
+}
+
+// Makes a move on the page and in the model, if the page offers it. `pick` makes any choice.
+fn make_move(move: Move, pick: Int, tab: BrowserTab, edit model: Model) {
+  here = model.throws_here()
+  told = if model.is_dancing { here.size - 1 } else { here.size }
+  match move {
+    :throw => {
+      chosen = aims[pick % aims.size]
+      type_aim(tab, "{chosen.degrees()}", "{chosen.km_per_second()}")
+      tab.click("Throw")
+      tab.click("Pause")
+      model.throws.push(Dot.thrown(model.couple, chosen))
+      model.is_dancing = true
+      return
+    }
+    :finish => {
+      if not model.is_dancing { return }
+      tab.click("Skip to the end")
+      expect verdict(tab).last() == story(here[here.size - 1].ending)
+    }
+    :replay => {
+      if told == 0 { return }
+      tab.click(css(".throws li:nth-child({here.size - pick % told}) button"))
+      tab.click("Skip to the end")
+      expect verdict(tab).last() == story(here[pick % told].ending)
+    }
+    :switch_couple => {
+      model.couple = Couple.all[(Int(model.couple) + 1 + pick % 2) % 3]
+      choose_couple(tab, model.couple.title)
+    }
+    :survey => {
+      // How far it gets before it's stopped is up to the page, but it only adds whole volleys.
+      survey_briefly(tab)
+      added = shown_count(tab) - model.count()
+      expect added > 0 and added % 100 == 0
+      model.surveyed[Int(model.couple)] += added
+      return
+    }
+    :clear_surveys => {
+      if model.surveyed[Int(model.couple)] == 0 { return }
+      tab.click("Clear the surveys")
+      tab.click("Clear")
+      model.surveyed[Int(model.couple)] = 0
+    }
+    :start_over => {
+      if told == 0 { return }
+      tab.click("Start over")
+      tab.click("Clear")
+      erased = model.couple
+      model.throws.retain(dot => dot.couple != erased)
+      model.surveyed[Int(erased)] = 0
+    }
+    :reload => {
+      tab.reload()
+      model.couple = :twins
+    }
+  }
+
+  model.is_dancing = false
+}
+
+// The proofs stop at the calls to storage, so this is what checks that it keeps what it's given.
+test "through any mix of moves, the page agrees with a plain list of throws" {
+  set_time_limit(180s)
+  var chance = random.new(each(u64(1), 2, 3)), model = Model {}
+  tab = open_page()
+  for _ in 0..40 {
+    make_move(moves[chance.below(moves.size)], chance.below(1000), tab, edit model)
+    expect listed_throws(tab) == model.list() and shown_count(tab) == model.count()
+  }
+
+  // A second tab has only what was saved to go by.
+  other = open_page()
+  for couple in Couple.all {
+    choose_couple(other, couple.title)
+    saved = Model { ..model, couple, is_dancing: false }
+    expect listed_throws(other) == saved.list() and shown_count(other) == saved.count()
+  }
+}
