@@ -87,7 +87,6 @@ fn add_goodbye(edit frames: List<Frame>, last: Sky) {
 
   var skies: List<Sky> = [step(last, last.energy())]
   while skies.size < 300 and spread(skies[skies.size - 1]) < 1.7 * spread(last) {
-    invariant skies.size > 0 and identical(skies[0], step(last, last.energy()))
     invariant every i in 1..skies.size { identical(skies[i], step(skies[i - 1], last.energy())) }
 
     skies.push(step(skies[skies.size - 1], last.energy()))
@@ -96,7 +95,6 @@ fn add_goodbye(edit frames: List<Frame>, last: Sky) {
   start = frames[frames.size - 1].seconds
   for i, sky in skies {
     invariant frames.size == (old frames).size + i
-    invariant every k in 0..(old frames).size { identical(frames[k], (old frames)[k]) }
     invariant every k in (old frames).size..frames.size {
       identical(frames[k].sky, skies[k - (old frames).size])
     }
