@@ -51,6 +51,7 @@ fn throw_plan(couple: Couple, plan: List<Aim>) {
 fn throw_volley(couple: Couple, aims: List<Aim>) -> Bool {
   claim logbook.add_survey.calls.size <= 1
   claim if succeeds { result == logbook.add_survey called }
+  claim if succeeds { result or throw_elsewhere returned none }
   claim before logbook.add_survey(added) {
     any throw_elsewhere(at, thrown) returned some(found) {
       at == couple and thrown == aims and identical(added, found)

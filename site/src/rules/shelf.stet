@@ -1,6 +1,5 @@
 // The saved volleys, each under its own key: which dots they show, and what adding and erasing do
-// to those. logbook.stet does the saving. Nothing here depends on the order that storage keeps them
-// in.
+// to those. logbook.stet does the saving. No claim here depends on storage's order of keys.
 import ./couple { Couple }
 import ./dots { Dot, Thrower, Volley, copies }
 
