@@ -40,9 +40,9 @@ The proofs about the page's state assume that Stet's experimental model of a pag
 
 **A dot replays the same encounter.** An aim is two whole numbers, and an encounter is worked out in full before it's shown.
 
-- Proved: an encounter starts at its launch and goes on a step at a time. Its film has every one of those steps in order, has its ending, and times the verdict at the last of them. Choosing a dot starts its film from the beginning, and a film is never on stage beside any couple or aim but its own. A new dot's film ends as the dot says.
-- Proved, too: a link loses nothing, and the search for a dot gives the nearest one in the frame that's within reach. A goal goes to the first throw that met it.
-- Only tested: that a film's frames come at rising times and are blended rightly, that saving a dot loses nothing, and that a click searches at the right place. A saved dot's ending is trusted when it's read back.
+- Proved: an encounter starts at its launch and goes on a step at a time. Its film has every one of those steps in order, has its ending, and times the verdict at the last of them. Replaying a dot starts its film from the beginning, and a film is never on stage beside any couple or aim but its own. A new dot's film ends as the dot says.
+- Proved, too: a link loses nothing, and the search for a dot gives the nearest one in the frame that's within reach. A goal goes to the first throw in the player's list that met it.
+- Only tested: that a film's frames come at rising times and are blended rightly, that saving a dot loses nothing, that the player's list is oldest first, and that a click searches at the right place and replays what it finds. A saved dot's ending is trusted when it's read back.
 - Only tested: that surveys, which run as Wasm, agree with replays, which don't. For each couple, the color of every dot of a whole survey is compared with a single throw's. The ten longest that were decided are also replayed on the page, and their figures compared.
 
 Gravity is only tested: against Kepler's third law, a plain Runge-Kutta model, the conservation of energy, and Burrau's problem, which is given finer steps than the page uses. A long tangle magnifies rounding, so it's repeatable but isn't the exact path that real stars would take. The drawings, the figures and what meets each goal are only tested.
