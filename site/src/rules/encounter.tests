@@ -67,6 +67,19 @@ test "a verdict's orbit is the one that the pair goes on to keep, even after a n
   expect is_still_true_much_later(encounter)
 }
 
+// In each of these a near collision leaves the energy a little off for good. The aims to either
+// side come through it well, and the map is calm there.
+test "a throw that loses energy in a near collision still ends as its neighbors do" {
+  (couple, angle, speed) = each((Couple.twins, -6544, 18_207), (Couple.uneven, -5489, 6778))
+  encounter = Encounter(couple, Aim { angle, speed })
+  ending = encounter.ending()
+  neighbor = Encounter(couple, Aim { angle: angle + each(-1, 1), speed }).ending()
+  expect ending.outcome == neighbor.outcome
+  expect F64(ending.years).is_near(F64(neighbor.years), 0.1 * F64(neighbor.years))
+  expect (ending.orbit_size else 0.0).is_near(neighbor.orbit_size else 0.0, 0.5)
+  expect is_still_true_much_later(encounter)
+}
+
 // A plain model, which shares no code with the page's: Runge and Kutta's method, in tiny steps.
 fn plain_rates(masses: [F64], state: [Vector]) -> List<Vector> {
   var rates: List<Vector> = [state[3], state[4], state[5], Vector {}, Vector {}, Vector {}]
