@@ -50,6 +50,16 @@ pub type Encounter {
     sky.years <= clock_years
       and (judge(sky) is :undecided or not has_kept_energy(@couple.launch(@aim), sky))
   }
+  // The harm is that the referee looks away for good, and a plain ending is called undecided. So
+  // one is passed over only while the pair is swinging close, which is a small part of its orbit.
+  claim every sky in @earlier { judge(sky) is :undecided or is_close_pass(sky) }
+
+// Whether the referee sees a pair, whose stars are nearer than half the size of their orbit.
+spec fn is_close_pass(sky: Sky) -> Bool {
+  :pair(leaver) = judge(sky) else return false
+  (a, b) = sky.others(leaver)
+  (b.position - a.position).length() < orbit_size(sky, leaver) / 2.0
+}
 
 spec fn has_kept_energy(launch: Sky, sky: Sky) -> Bool {
   (sky.energy() - launch.energy()).abs() <= 0.001
