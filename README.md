@@ -19,9 +19,9 @@ It's written in Stet, whose pages are experimental. It has been tried only in Ch
 
 The proofs about the page's state assume that Stet's experimental model of a page is right. None says that a call returns, or what's drawn.
 
-**A pair is declared only when its two stars are bound and the third is clearly escaping.** Bound means that their orbit's energy is negative. Call twice its semi-major axis the pair's reach. The third star has to be over 60 AU away, over three reaches away, and receding faster than the escape speed from one reach nearer. The referee rules only on a step whose energy is within 0.001 of the launch's, since the numbers are briefly wrong in the middle of a near collision. A couple's own orbit has an energy of about 2.
+**A pair is declared only when its two stars are bound and the third is clearly escaping.** Bound means that their orbit's energy is negative. Call twice its semi-major axis the pair's reach. The third star has to be over 60 AU away, over three reaches away, and receding faster than the escape speed from one reach nearer. The numbers are briefly wrong in the middle of a near collision. So while the pair is nearer than half its semi-major axis, the referee rules only on a step whose energy is within 0.001 of the launch's. A couple's own orbit has an energy of about 2.
 
-- Proved: every encounter that ends in a pair, or scattered, keeps the rule as it's written here at its last step, and no earlier step had an ending that was missed. fairness.stet spells the rules out with none of the referee's code.
+- Proved: every encounter that ends in a pair, or scattered, keeps the rule as it's written here at its last step, and no earlier step had an ending that was missed, outside such a close pass. fairness.stet spells the rules out with none of the referee's code.
 - Proved, about harm: the leaver is receding fast enough to escape all three stars' mass, to within a part in a thousand, and is over 1.8 times as far from each of the pair as they are from each other. Scattered stars are all parting, and no two are bound. These hold for stars of 0.5 to 2 Suns, whose coordinates and speeds are within a million, and which are over 150 meters apart.
 - Only tested: that real encounters end within those limits, that the sky's energy is added up rightly, and that a verdict stays true. Tests run encounters on long afterward, to see that the pair keeps its orbit and the leaver keeps going.
 

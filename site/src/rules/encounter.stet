@@ -4,13 +4,16 @@ import ./aim { Aim }
 import ./couple { Couple }
 import ./motion { step }
 import ./sky { Sky }
-import ./verdict { Outcome, have_parted, is_clearly_escaping, is_pair_bound, judge, orbit_size }
+import ./verdict {
+  Outcome, have_parted, is_clearly_escaping, is_pair_bound, is_swinging_close, judge, orbit_size,
+}
 
 pub const clock_years = 3000.0
 
 // In the middle of a near collision, the steps' tiny errors are magnified for a moment, and a pair
-// can seem several times tighter than it is. So the referee waits until the sky's energy is this
-// near to what it was at the launch. A couple's own orbit has an energy of about 2.
+// can seem several times tighter than it is. So while a pair is swinging close, the referee rules
+// only if the sky's energy is this near to what it was at the launch. A couple's own orbit has an
+// energy of about 2.
 const energy_slack = 0.001
 
 // The figures are rounded as they're shown, so that a goal is judged by what the player can read.
@@ -41,8 +44,10 @@ pub type Encounter {
   claim if @outcome is :scattered {
     have_parted(@last, :red) and have_parted(@last, :gold) and have_parted(@last, :blue)
   }
-  // No ending is declared from a sky that has gained or lost energy since the launch.
-  claim @outcome is :undecided or has_kept_energy(@couple.launch(@aim), @last)
+  // No ending is declared in a close pass that has gained or lost energy since the launch.
+  claim if @outcome is not :undecided and is_close_pass(@last) {
+    has_kept_energy(@couple.launch(@aim), @last)
+  }
   // An encounter is undecided if it outlasts the clock, and only then.
   claim (@outcome is :undecided) == not (@last.years <= clock_years)
   // It ends at the first step that it can.
@@ -78,7 +83,7 @@ pub fn Encounter.new(couple: Couple, aim: Aim) -> Encounter {
   energy = sky.energy()
   while sky.years <= clock_years {
     outcome = judge(sky)
-    if outcome is not :undecided and (sky.energy() - energy).abs() <= energy_slack {
+    if outcome is not :undecided and can_be_trusted(outcome, sky, energy) {
       return Encounter { couple, aim, earlier, last: sky, outcome }
     }
 
@@ -87,6 +92,12 @@ pub fn Encounter.new(couple: Couple, aim: Aim) -> Encounter {
   }
 
   Encounter { couple, aim, earlier, last: sky, outcome: :undecided }
+}
+
+// A near collision can also leave the energy a little off for good, so it may never come back.
+fn can_be_trusted(outcome: Outcome, sky: Sky, energy: F64) -> Bool {
+  :pair(leaver) = outcome else return true
+  not is_swinging_close(sky, leaver) or (sky.energy() - energy).abs() <= energy_slack
 }
 
 pub fn Encounter.ending(self) -> Ending {

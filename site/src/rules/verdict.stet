@@ -41,6 +41,12 @@ pub fn is_pair_bound(sky: Sky, leaver: Star) -> Bool {
   orbit_energy(a, b) < 0.0
 }
 
+// Whether the bound pair that `leaver` leaves is on the close, quick part of its orbit.
+pub fn is_swinging_close(sky: Sky, leaver: Star) -> Bool {
+  (a, b) = sky.others(leaver)
+  distance(a, b) < orbit_size(sky, leaver) / 2.0
+}
+
 // Whether a star is far from a bound pair, and going so fast that it couldn't be pulled back even
 // if all of the pair's mass sat at the nearest point that its orbit could ever reach.
 pub fn is_clearly_escaping(sky: Sky, leaver: Star) -> Bool {
