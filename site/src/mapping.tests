@@ -59,6 +59,24 @@ test "a click near a dot replays exactly that throw, and adds nothing" {
   expect throw_count(tab) == "2 throws"
 }
 
+test "choosing the blank ring starts its dance again, and keeps its ending quiet" {
+  tab = open_page()
+  throw_and_skip(tab, "20", "12")
+  type_aim(tab, "-30.003", "2.001")
+  tab.click("Throw")
+  wait(1s)
+  if each(true, false) {
+    click_map(tab, on_map(tab, -30.0, 2.0))
+  } else {
+    tab.press_in(map, "enter")
+  }
+
+  expect shown_aim(tab) == ("-30.003", "2.001") and throw_count(tab) == "2 throws"
+  expect tab.texts(css("[role=timer]")) == ["Year 0 of 3,000"]
+  expect listed_throws(tab)[0] == "Dancing… -30.003° at 2.001 km/s"
+  expect tab.count(css(".readout")) == 0
+}
+
 test "a click on an empty place aims there, and moves the crosshair" {
   tab = open_page()
   (x, y) = on_map(tab, 20.0, 15.0)
