@@ -1,18 +1,27 @@
 import random
 import test_tabs { BrowserTab, css, role, wait }
 import ./helpers {
-  choose_couple, listed_throws, open_page, shown_aim, survey_briefly, throw_count, type_aim,
-  verdict,
+  choose_couple, click_map, listed_throws, map, on_map, open_page, shown_aim, survey_briefly,
+  throw_count, type_aim, verdict,
 }
 import ./rules/fate { fate_of }
 import ./rules/wording { aim_text, story }
 
 with test_tabs
 
-type Move = throw | finish | replay | switch_couple | survey | clear_surveys | start_over | reload
+type Move =
+  | throw
+  | finish
+  | replay
+  | choose_on_map
+  | switch_couple
+  | survey
+  | clear_surveys
+  | start_over
+  | reload
 
 // Throws come up most, so that the other moves have something to act on.
-const moves: List<Move> = Move.all + [Move.throw, :throw, :throw, :replay]
+const moves: List<Move> = Move.all + [Move.throw, :throw, :throw, :replay, :choose_on_map]
 
 // With so few, the same aim is often thrown twice.
 const aims = [
@@ -70,6 +79,16 @@ fn make_move(move: Move, pick: Int, tab: BrowserTab, edit model: Model) {
       tab.click(css(".throws li:nth-child({here.size - pick % told}) button"))
       tab.click("Skip to the end")
       expect verdict(tab).last() == story(here[pick % told].ending)
+    }
+    :choose_on_map => {
+      // Every throw that's been made has a dot to choose, whatever the page is doing.
+      if here.is_empty() { return }
+      chosen = here[here.size - 1 - pick % min(here.size, 2)]
+      click_map(tab, on_map(tab, chosen.aim.degrees(), chosen.aim.km_per_second()))
+      if pick % 3 == 0 { tab.press_in(map, "enter") }
+      expect tab.texts(role(:timer)) == ["Year 0 of 3,000"]
+      tab.click("Skip to the end")
+      expect verdict(tab).last() == story(chosen.ending)
     }
     :switch_couple => {
       model.couple = Couple.all[(Int(model.couple) + 1 + pick % 2) % 3]
