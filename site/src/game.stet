@@ -29,9 +29,9 @@ pub fn set_aim(new_aim: Aim) { show(Scene.aiming(@couple, new_aim)) }
 
 pub fn set_couple(new_couple: Couple) { show(Scene.aiming(new_couple, @aim)) }
 
-// Moving on tells the ending of any throw that was being watched.
+// Moving on tells the ending of any throw that was being watched. Starting its film again doesn't.
 fn show(take next: Scene) {
-  logbook.tell_ending()
+  if next.film is none or next.couple != @couple or next.aim != @aim { logbook.tell_ending() }
   @is_playing = next.film is not none
   @seconds = 0.0
   @scene = next

@@ -2,6 +2,7 @@
 import extra/gestures { Motion }
 import extra/zoomable/zoom { Extent, Zoom }
 import ./game
+import ./logbook
 import ./rules/chart { aim_at, dot_near, is_in_frame, place_of }
 import ./rules/dots { Dot }
 import ./rules/vector { Vector }
@@ -17,7 +18,14 @@ data Probe { place: Vector, reach: F64 }
 
 var probe: Probe? = none
 
-pub live hovered_dot = if @probe is some(at) { dot_under(at) } else { none }
+// The throw that's being watched is a blank ring. It can be chosen, but its ending can't be read.
+live ring: List<Dot> = if logbook.dot_in_flight is some(dot) { [dot] } else { [] }
+
+pub live hovered_dot = if @probe is some(at) and dot_under(at) is some(dot) and not @ring.has(dot) {
+  dot
+} else {
+  none
+}
 
 fn probe_of(event: PointerEvent) -> Probe {
   Probe {
@@ -26,8 +34,9 @@ fn probe_of(event: PointerEvent) -> Probe {
   }
 }
 
-// The player's own dots are drawn on top, so they're tried first.
+// The ring is drawn on top, and then the player's own dots, so they're tried first.
 fn dot_under(at: Probe) -> Dot? {
+  if dot_near(@ring, at.place, at.reach, @zoom) is some(dancing) { return dancing }
   if dot_near(game.own_dots, at.place, at.reach, @zoom) is some(own) { return own }
   dot_near(game.dots, at.place, at.reach, @zoom)
 }
@@ -68,7 +77,7 @@ const nominal_size = 100.0
 
 pub fn press_key(event: KeyEvent) {
   if event.key == "Enter" {
-    if dot_near(game.dots, focus_place(), 2.0, @zoom) is some(dot) { game.replay(dot) }
+    if dot_near(game.dots + @ring, focus_place(), 2.0, @zoom) is some(dot) { game.replay(dot) }
   } else if gestures.key(event, nominal_size, nominal_size) is some(motion) {
     event.prevent_default()
     follow(motion, nominal_size)
