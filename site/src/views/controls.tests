@@ -1,5 +1,6 @@
 import test_tabs
-import ../helpers { listed_throws, open_page, shown_aim, sky }
+import test_tabs { BrowserTab }
+import ../helpers { listed_throws, map, open_page, shown_aim, sky }
 
 with test_tabs
 
@@ -12,4 +13,34 @@ test "a speed that was typed gives way to one that's dragged" {
   tab.finger_up()
   (degrees, speed) = shown_aim(tab)
   expect listed_throws(tab) == ["Dancing… {degrees}° at {speed} km/s"]
+}
+
+fn drag_finger(tab: BrowserTab, target: Str) {
+  box = tab.bounding_box(target)
+  tab.finger_down(target, box.width * 0.3, box.height * 0.5)
+  tab.finger_move(target, box.width * 0.6, box.height * 0.4)
+  tab.finger_up()
+}
+
+test "whatever has been typed, and however the aim is then moved, the fields show what's thrown" {
+  set_time_limit(120s)
+  tab = open_page()
+  for (field, slider) in [("Aim in °", "Aim"), ("Speed in km/s", "Speed")] {
+    for typed in ["5", "-", "500"] {
+      for way in ["slider", "drag", "tap the sky", "tap the map"] {
+        tab.press_in("Throw", "a")
+        tab.type(field, typed)
+        match way {
+          "slider" => drag_finger(tab, slider)
+          "drag" => drag_finger(tab, sky)
+          "tap the sky" => tab.tap(sky)
+          else => tab.tap(map)
+        }
+
+        (degrees, speed) = shown_aim(tab)
+        tab.click("Throw")
+        expect listed_throws(tab)[0] == "Dancing… {degrees}° at {speed} km/s"
+      }
+    }
+  }
 }
