@@ -25,14 +25,24 @@ pub view Controls() {
   </form>
 }
 
+// What's being typed, and the aim as it stood after that.
+data Draft { text: Text, aim: Aim }
+
 // A slider for finding the neighborhood, and a field for the last thousandth.
 view Dial(name: Str, unit: Str, amount: F64, low: F64, high: F64, on.set: F64) {
   // What's being typed is kept as it is until the field is left, even if it isn't a number yet.
-  var draft: Text? = none
+  var draft: Draft? = none
 
   fn enter(text: Str) {
-    @draft = text
     if text.trim().to_float() is some(number) and number.is_finite() { on.set(number) }
+    @draft = Draft { text, aim: game.aim }
+  }
+
+  // A finger can move the aim without leaving the field.
+  task drop_stale_draft {
+    restart on game.aim
+
+    if @draft?.aim != game.aim { @draft = none }
   }
 
   <div class="dial">
@@ -41,7 +51,7 @@ view Dial(name: Str, unit: Str, amount: F64, low: F64, high: F64, on.set: F64) {
       <input
         aria-label="{name} in {unit}"
         autocomplete="off"
-        value={@draft else amount.to_fixed(3)}
+        value={@draft?.text else amount.to_fixed(3)}
         on.input={enter(value)}
         on.change={@draft = none}
         on.blur={@draft = none}

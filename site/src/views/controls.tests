@@ -15,6 +15,12 @@ test "a speed that was typed gives way to one that's dragged" {
   expect listed_throws(tab) == ["Dancing… {degrees}° at {speed} km/s"]
 }
 
+test "what's being typed is left as it is, though it moves the aim" {
+  tab = open_page()
+  tab.type("Speed in km/s", "0.5")
+  expect tab.value("Speed in km/s") == "0.5" and tab.value("Speed") == "1"
+}
+
 fn drag_finger(tab: BrowserTab, target: Str) {
   box = tab.bounding_box(target)
   tab.finger_down(target, box.width * 0.3, box.height * 0.5)
