@@ -45,6 +45,17 @@ test "a survey's dot is a real throw, which replays to the ending that its color
   expect throw_count(tab) == count and legend_total(tab) < 2000
 }
 
+// Enter replays the nearest dot that's in view, however far off it is.
+test "a survey at the very bottom of the map leaves its dots in view" {
+  tab = open_page()
+  type_aim(tab, "0", "1")
+  for _ in 0..6 { tab.click("Zoom in") }
+  for _ in 0..15 { tab.press_in(map, "down") }
+  survey_briefly(tab)
+  tab.press_in(map, "enter")
+  expect tab.count(css(".clock")) == 1
+}
+
 test "clearing asks first, and keeps the player's own throws" {
   tab = open_page()
   throw_and_skip(tab, "-4", "5")
