@@ -1,14 +1,11 @@
 // What the map is showing, and what the pointer does on it.
 import extra/gestures { Motion }
-import extra/zoomable/zoom { Extent, Zoom }
+import extra/zoomable/zoom { Zoom }
 import ./game
 import ./logbook
-import ./rules/chart { aim_at, dot_near, is_in_frame, place_of }
+import ./rules/chart { aim_at, dot_near, is_in_frame, place_of, zoom_after }
 import ./rules/dots { Dot }
 import ./rules/vector { Vector }
-
-// At this scale, neighboring speeds are about a pixel apart.
-pub const deepest_zoom = 64.0
 
 pub var zoom = Zoom()
 var pointers = gestures.Pointers.new()
@@ -95,7 +92,4 @@ fn focus_place() -> Vector {
   if is_in_frame(place) { place } else { Vector { x: 0.5, y: 0.5 } }
 }
 
-fn follow(motion: Motion, size: F64) {
-  side = Extent(size, size)
-  @zoom.follow(motion, side, side, deepest_zoom)
-}
+fn follow(motion: Motion, size: F64) { @zoom = zoom_after(@zoom, motion, size) }

@@ -1,6 +1,7 @@
 // Where aims lie on the map. Angles run from left to right, and speeds from bottom to top. A place
 // is a fraction of the map's frame each way, from its top left corner.
-import extra/zoomable/zoom { Zoom }
+import extra/gestures { Motion }
+import extra/zoomable/zoom { Extent, Zoom }
 import ./aim { Aim, fastest, slowest, widest_angle }
 import ./dots { Dot }
 import ./vector { Vector }
@@ -10,6 +11,16 @@ const margin = 1.04
 pub const map_degrees = F64(2 * widest_angle) / 1000.0 * margin
 pub const map_speeds = F64(fastest - slowest) / 1000.0 * margin
 const middle_speed = F64(fastest + slowest) / 2000.0
+
+// At this scale, neighboring speeds are about a pixel apart.
+pub const deepest_zoom = 64.0
+
+// What's in view after a gesture, on a map that's `size` pixels each way.
+pub fn zoom_after(take zoom: Zoom, motion: Motion, size: F64) -> Zoom {
+  side = Extent(size, size)
+  zoom.follow(motion, side, side, deepest_zoom)
+  zoom
+}
 
 pub fn across_for(degrees: F64, zoom: Zoom) -> F64 {
   0.5 + (0.5 + degrees / map_degrees - zoom.x) * zoom.scale

@@ -1,3 +1,5 @@
+import extra/gestures { Motion }
+import ./chart { zoom_after }
 import ./dots { throw_each }
 
 test "a survey covers each sixteenth of the view about equally" {
@@ -10,6 +12,30 @@ test "a survey covers each sixteenth of the view about equally" {
   }
 
   expect counts.all(count => 115 <= count <= 135)
+}
+
+// A pinch about some point of the map, with a drag that may be long enough to reach any edge.
+data Gesture { x: u8, y: u8, dx: i8, dy: i8, doublings: i8 }
+
+test "wherever the view is taken, a survey's aims are all in it and all different" (
+  gestures: List<Gesture>,
+) {
+  var zoom = Zoom()
+  for Gesture { x, y, dx, dy, doublings } in gestures {
+    motion = Motion {
+      x: F64(x),
+      y: F64(y),
+      dx: F64(dx).powi(3),
+      dy: F64(dy).powi(3),
+      scale: (2.0).powi(doublings),
+    }
+
+    zoom = zoom_after(zoom, motion, 255.0)
+  }
+
+  plan = plan_survey([], [], zoom)
+  expect plan.all(aim => is_in_frame(place_of(aim, zoom)))
+  expect Set.of(plan).size == 2000
 }
 
 test "a second survey repeats none of the first one's aims" {

@@ -7,7 +7,9 @@ import ../mapping
 import ../paint/dots { paint_dots }
 import ../paint/pen { fresh_pen, size_of }
 import ../rules/aim { Aim }
-import ../rules/chart { across_for, degrees_at, down_for, is_in_frame, place_of, speed_at, ticks }
+import ../rules/chart {
+  across_for, deepest_zoom, degrees_at, down_for, is_in_frame, place_of, speed_at, ticks,
+}
 import ../rules/fate { Fate, count_of, fate_of }
 import ../rules/survey { survey_size }
 import ../rules/vector { Vector }
@@ -48,7 +50,7 @@ pub view AimMap() {
     <div class="key">
       <Legend/>
       <buttons.Buttons
-        can_zoom_in={mapping.zoom.scale < mapping.deepest_zoom}
+        can_zoom_in={mapping.zoom.scale < deepest_zoom}
         can_zoom_out={mapping.zoom.scale > 1.0}
         on.zoom={mapping.zoom_by(value)}
       />
