@@ -19,7 +19,10 @@ pub const deepest_zoom = 64.0
 pub fn zoom_after(take zoom: Zoom, motion: Motion, size: F64) -> Zoom {
   side = Extent(size, size)
   zoom.follow(motion, side, side, deepest_zoom)
-  zoom
+
+  // A close view would fit in the margin, where there's nothing to survey. So its middle stays out.
+  edge = (1.0 - 1.0 / margin) / 2.0
+  Zoom(zoom.scale, zoom.x.clamp(edge, 1.0 - edge), zoom.y.clamp(edge, 1.0 - edge))
 }
 
 pub fn across_for(degrees: F64, zoom: Zoom) -> F64 {
