@@ -1,5 +1,5 @@
 import test_tabs { BrowserTab, css, role, wait }
-import ../helpers { listed_throws, type_aim, open_page, verdict }
+import ../helpers { choose_couple, listed_throws, type_aim, open_page, verdict }
 import ../rules/aim { Aim }
 import ../rules/encounter { Encounter }
 import ../rules/film { Film }
@@ -66,4 +66,17 @@ test "watching again starts from the launch, with no verdict yet" {
   expect tab.texts(css(".caption")) == ["Your star is falling toward the other two."]
   tab.click("Aim again")
   expect tab.count(role(:timer)) == 0
+}
+
+// The couple first swings close in years 11 and 12, while the newcomer is still on its way in.
+test "the caption holds still while a distant pair swings close" {
+  tab = open_page()
+  choose_couple(tab, "Long swing")
+  type_aim(tab, "-14.162", "2.226")
+  tab.click("Throw")
+  tab.click("Pause")
+  for place in 35..46 {
+    tab.type("Place in the encounter", "{place}")
+    expect tab.texts(css(".caption")) == ["Your star is falling toward the other two."]
+  }
 }
