@@ -117,6 +117,9 @@ pub fn Film.index_at(self, seconds: F64) -> Int {
 }
 
 pub fn Film.sky_at(self, seconds: F64) -> Sky {
+  // Orbits are worked out from a sky, so a film gives out only ones that the stars really reached.
+  claim identical(result, @frames[@index_at(seconds)].sky)
+
   index = @index_at(seconds)
   before = @frames[index]
   after = @frames.get(index + 1) else return before.sky
