@@ -7,7 +7,7 @@ import ../rules/couple { Couple }
 import ../rules/sky { Sky, Star }
 import ../rules/vector { Vector }
 import ./pen { Pen, circle, line }
-import ./stars { paint_backdrop, paint_stars, tint }
+import ./stars { paint_backdrop, paint_star, tint }
 
 pub fn paint_aiming(pen: Pen, size: Vector, couple: Couple, aim: Aim) {
   camera = Camera.showing(aiming_region, size.x, size.y)
@@ -15,7 +15,10 @@ pub fn paint_aiming(pen: Pen, size: Vector, couple: Couple, aim: Aim) {
   paint_backdrop(pen, camera)
   for star in [Star.red, Star.gold] { paint_orbit(pen, camera, sky, star, couple.eccentricity) }
   paint_arrow(pen, camera, sky.blue.position, aim)
-  paint_stars(pen, camera, sky)
+  for star in Star.all {
+    paint_star(pen, camera, star, sky.body(star).mass, sky.body(star).position)
+  }
+
   paint_name(pen, camera, sky, :blue, "You", 36.0)
   paint_name(pen, camera, sky, :red, "Red", -40.0)
   paint_name(pen, camera, sky, :gold, "Gold", 34.0)

@@ -2,7 +2,7 @@
 import browser
 import random
 import ../rules/camera { Camera }
-import ../rules/sky { Sky, Star }
+import ../rules/sky { Star }
 import ../rules/vector { Vector }
 import ./pen { Pen, circle }
 
@@ -14,21 +14,18 @@ table channels(star: Star) -> Str {
 
 pub fn tint(star: Star, opacity: F64) -> Text { "rgb({channels(star)} / {opacity})" }
 
-pub fn paint_stars(pen: Pen, camera: Camera, sky: Sky) {
-  for star in Star.all {
-    body = sky.body(star)
-    center = camera.pixel_of(body.position)
+pub fn paint_star(pen: Pen, camera: Camera, star: Star, mass: F64, position: Vector) {
+  center = camera.pixel_of(position)
 
-    // Stars shrink a little as the camera pulls back, so that a distant pair is still two stars.
-    radius = body.mass.sqrt() * (2.2 * camera.pixels_per_au.sqrt()).clamp(3.5, 7.5)
-    paint_glow(pen, star, center, radius * 7.0)
-    pen.fill_style = tint(star, 1.0)
-    circle(pen, center, radius)
-    pen.fill()
-    pen.fill_style = "rgb(255 255 255 / 0.85)"
-    circle(pen, center, radius * 0.5)
-    pen.fill()
-  }
+  // Stars shrink a little as the camera pulls back, so that a distant pair is still two stars.
+  radius = mass.sqrt() * (2.2 * camera.pixels_per_au.sqrt()).clamp(3.5, 7.5)
+  paint_glow(pen, star, center, radius * 7.0)
+  pen.fill_style = tint(star, 1.0)
+  circle(pen, center, radius)
+  pen.fill()
+  pen.fill_style = "rgb(255 255 255 / 0.85)"
+  circle(pen, center, radius * 0.5)
+  pen.fill()
 }
 
 fn paint_glow(pen: Pen, star: Star, center: Vector, radius: F64) {

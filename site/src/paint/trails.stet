@@ -2,10 +2,10 @@
 import browser
 import ../rules/camera { Camera }
 import ../rules/film { Film, Frame }
-import ../rules/sky { Sky, Star }
+import ../rules/sky { Star }
 import ../rules/vector { Vector }
 import ./pen { Pen, line }
-import ./stars { paint_backdrop, paint_stars, tint }
+import ./stars { paint_backdrop, paint_star, tint }
 
 // The glow is drawn in this many layers, each of which starts this many frames after the last.
 const glow_layers = 9
@@ -14,18 +14,24 @@ const frames_per_layer = 14
 pub fn paint_film(pen: Pen, size: Vector, film: Film, seconds: F64) {
   camera = Camera.showing(film.region_at(seconds), size.x, size.y)
   frames = film.frames[..film.index_at(seconds) + 1]
-  now = film.sky_at(seconds)
   paint_backdrop(pen, camera)
 
   pen.save()
   pen.global_composite_operation = :lighter
   pen.line_join = :round
-  for star in Star.all { paint_trail(pen, camera, frames, now, star) }
+  for star in Star.all {
+    paint_trail(pen, camera, frames, film.position_at(seconds, star), star)
+  }
+
   pen.restore()
-  paint_stars(pen, camera, now)
+
+  sky = film.sky_at(seconds)
+  for star in Star.all {
+    paint_star(pen, camera, star, sky.body(star).mass, film.position_at(seconds, star))
+  }
 }
 
-fn paint_trail(pen: Pen, camera: Camera, frames: [Frame], now: Sky, star: Star) {
+fn paint_trail(pen: Pen, camera: Camera, frames: [Frame], now: Vector, star: Star) {
   // A line of one pixel is many times quicker to draw than a wider one, and this one can be long.
   pen.line_width = 1.0 / min(window.device_pixel_ratio, 2.0)
   pen.stroke_style = tint(star, 0.6)
@@ -43,7 +49,7 @@ fn paint_trail(pen: Pen, camera: Camera, frames: [Frame], now: Sky, star: Star) 
 }
 
 // A star's path on the screen, without the points that are too close together to see.
-fn path(camera: Camera, frames: [Frame], now: Sky, star: Star) -> List<Vector> {
+fn path(camera: Camera, frames: [Frame], now: Vector, star: Star) -> List<Vector> {
   var points = List<Vector>()
   for frame in frames {
     point = camera.pixel_of(frame.sky.body(star).position)
@@ -51,6 +57,6 @@ fn path(camera: Camera, frames: [Frame], now: Sky, star: Star) -> List<Vector> {
     points.push(point)
   }
 
-  points.push(camera.pixel_of(now.body(star).position))
+  points.push(camera.pixel_of(now))
   points
 }

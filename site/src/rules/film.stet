@@ -3,7 +3,7 @@
 import ./camera { Region, aiming_region }
 import ./encounter { Encounter, Ending }
 import ./motion { step }
-import ./sky { Body, Sky }
+import ./sky { Sky, Star }
 import ./vector { Vector }
 
 // A sky, and how many seconds into the film it's shown.
@@ -116,29 +116,33 @@ pub fn Film.index_at(self, seconds: F64) -> Int {
   max(0, @frames.partition_point(frame => frame.seconds <= seconds) - 1)
 }
 
+// The latest step that has been reached by this time.
 pub fn Film.sky_at(self, seconds: F64) -> Sky {
   // Orbits are worked out from a sky, so a film gives out only ones that the stars really reached.
   claim identical(result, @frames[@index_at(seconds)].sky)
 
-  index = @index_at(seconds)
-  before = @frames[index]
-  after = @frames.get(index + 1) else return before.sky
-  fraction = (seconds - before.seconds) / (after.seconds - before.seconds)
-  Sky {
-    red: between(before.sky.red, after.sky.red, fraction),
-    gold: between(before.sky.gold, after.sky.gold, fraction),
-    blue: between(before.sky.blue, after.sky.blue, fraction),
-    years: before.sky.years + (after.sky.years - before.sky.years) * fraction,
-  }
+  @frames[@index_at(seconds)].sky
 }
 
-fn between(before: Body, after: Body, fraction: F64) -> Body {
-  Body { ..before, position: before.position.toward(after.position, fraction) }
+// The steps before and after this time, and how far it is from one to the other.
+fn Film.steps_around(self, seconds: F64) -> (Sky, Sky, F64) {
+  index = @index_at(seconds)
+  before = @frames[index]
+  after = @frames.get(index + 1) else return (before.sky, before.sky, 0.0)
+  (before.sky, after.sky, (seconds - before.seconds) / (after.seconds - before.seconds))
+}
+
+// Where a star is drawn. It glides from each step to the next.
+pub fn Film.position_at(self, seconds: F64, star: Star) -> Vector {
+  (before, after, fraction) = @steps_around(seconds)
+  before.body(star).position.toward(after.body(star).position, fraction)
 }
 
 // What the clock reads. It stops at the verdict.
 pub fn Film.years_at(self, seconds: F64) -> Int {
-  min(@sky_at(seconds).years.round().to_int_clamped(), @ending.years)
+  (before, after, fraction) = @steps_around(seconds)
+  years = before.years + (after.years - before.years) * fraction
+  min(years.round().to_int_clamped(), @ending.years)
 }
 
 fn Film.region_between(self, from: F64, to: F64) -> Region {

@@ -20,7 +20,7 @@ test "a film runs from the launch to the verdict, and keeps the stars in sight" 
     seconds = film.seconds() * F64(i) / 200.0
     camera = Camera.showing(film.region_at(seconds), 800.0, 500.0)
     for star in Star.all {
-      pixel = camera.pixel_of(film.sky_at(seconds).body(star).position)
+      pixel = camera.pixel_of(film.position_at(seconds, star))
       expect 10.0 < pixel.x < 790.0 and 10.0 < pixel.y < 490.0
     }
   }
@@ -41,11 +41,13 @@ test "each step is on show at its own moment, and between two steps the stars ar
     expect before.seconds < after.seconds
     expect film.index_at(after.seconds) == i and film.sky_at(after.seconds) == after.sky
 
-    midway = film.sky_at((before.seconds + after.seconds) / 2.0)
-    expect midway.years.is_near((before.sky.years + after.sky.years) / 2.0, 1e-6)
+    midway = (before.seconds + after.seconds) / 2.0
+    years = ((before.sky.years + after.sky.years) / 2.0).round().to_int_clamped()
+    expect film.years_at(midway) == min(years, film.ending.years)
     for star in Star.all {
       middle = (before.sky.body(star).position + after.sky.body(star).position) / 2.0
-      expect (midway.body(star).position - middle).length() < 1e-6
+      expect (film.position_at(midway, star) - middle).length() < 1e-6
+      expect film.position_at(after.seconds, star) == after.sky.body(star).position
     }
   }
 }
