@@ -16,8 +16,9 @@ const middle_speed = F64(fastest + slowest) / 2000.0
 pub const deepest_zoom = 64.0
 
 // What's in view after a gesture, on a map that's `size` pixels each way.
-pub fn zoom_after(take zoom: Zoom, motion: Motion, size: F64) -> Zoom {
+pub fn zoom_after(before: Zoom, motion: Motion, size: F64) -> Zoom {
   side = Extent(size, size)
+  var zoom = before
   zoom.follow(motion, side, side, deepest_zoom)
 
   // A close view would fit in the margin, where there's nothing to survey. So its middle stays out.
