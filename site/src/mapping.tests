@@ -87,6 +87,14 @@ test "a click on an empty place aims there, and moves the crosshair" {
   expect (crosshair.y + crosshair.height / 2.0 - frame.y).is_near(y, 1.5)
 }
 
+test "a right click on the map, as when saving its picture, leaves the dance alone" {
+  tab = open_page()
+  tab.click("Throw")
+  tab.right_click(map)
+  expect shown_aim(tab) == ("-14.000", "2.500")
+  expect listed_throws(tab) == ["Dancing… -14.000° at 2.500 km/s"]
+}
+
 test "zooming keeps the crosshair's dot in place, and relabels the axes" {
   tab = open_page()
   throw_and_skip(tab, "-4", "5")
