@@ -1,5 +1,5 @@
 import test_tabs { css, role, wait }
-import ./helpers { type_aim, open_page, shown_aim, sky, throw_and_skip, throw_count, verdict }
+import ./helpers { type_aim, map, open_page, shown_aim, sky, throw_and_skip, throw_count, verdict }
 
 with test_tabs
 
@@ -71,6 +71,24 @@ test "keys do nothing in a field or behind the help, and Enter in a field throws
   tab.type("Speed in km/s", "50")
   tab.press("enter")
   expect throw_count(tab) == "1 throw" and shown_aim(tab) == ("-14.000", "19.000")
+}
+
+test "the right button does nothing on any canvas, whatever is on the stage" {
+  tab = open_page()
+  throw_and_skip(tab, "0", "10")
+  for button in ["Throw", "Skip to the end", "Aim again"] {
+    tab.click(button)
+    before = (tab.texts(css(".stage, .throws")), shown_aim(tab))
+    for canvas in [sky, map] {
+      // The middle of the map has a dot, and the other place is a gap.
+      box = tab.bounding_box(canvas)
+      for fraction in [0.5, 0.3] {
+        tab.point_at(canvas, box.width * fraction, box.height * fraction)
+        tab.right_click(canvas)
+        expect (tab.texts(css(".stage, .throws")), shown_aim(tab)) == before
+      }
+    }
+  }
 }
 
 test "the page fits a phone, and the clock is clear of the playback buttons" {
