@@ -38,7 +38,9 @@ fn dot_under(at: Probe) -> Dot? {
   dot_near(game.dots, at.place, at.reach, @zoom)
 }
 
-pub fn press(event: PointerEvent) { @pointers.press(event) }
+pub fn press(event: PointerEvent) {
+  if event.button == 0 { @pointers.press(event) }
+}
 
 pub fn move(event: PointerEvent) {
   @probe = if event.touch or @pointers.count() > 0 { none } else { probe_of(event) }
