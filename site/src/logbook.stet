@@ -15,6 +15,9 @@ live told = told_volleys(@saved.all, @secret_key)
 
 pub live dot_in_flight = dot_under(@saved.all, @secret_key)
 
+// For a moment after the page opens, the lists below lack what was saved on earlier visits.
+pub fn wait_until_loaded() { await until not @saved.is_loading }
+
 // The dots whose endings have been told, oldest first.
 pub fn dots(couple: Couple) -> List<Dot> {
   claim every dot: Dot {
@@ -75,7 +78,7 @@ fn add(thrower: Thrower, take new_dots: List<Dot>) -> Text {
     (every _, other in old @saved.all { other.number < volley.number }) and page.uuid returned key
   }
 
-  volley = next_volley(@saved.all, thrower, new_dots)
+  volley = next_volley(@saved.all, thrower, new_dots, Clock.now())
   key = page.uuid()
   save(key, volley)
   key

@@ -18,9 +18,13 @@ pub action survey() {
   skip if running
 
   claim throw_plan.calls.size <= 1
-  claim before throw_plan(couple, _) { couple == old game.couple }
+  claim before throw_plan(thrown_at, _) { thrown_at == old game.couple }
 
-  await throw_plan(game.couple, plan_survey(game.dots, game.own_dots, mapping.zoom))
+  // A plan goes by the dots that the map has, so it's never made from just some of them.
+  claim before plan_survey(_, _, _) { logbook.wait_until_loaded returned _ }
+
+  couple = game.couple
+  await throw_plan(couple, plan_survey(game.dots, game.own_dots, mapping.zoom))
 }
 
 fn throw_plan(couple: Couple, plan: List<Aim>) {

@@ -50,7 +50,7 @@ pub fn own_volleys(volleys: [Volley]) -> List<Volley> {
 
 pub fn dot_under(shelf: Shelf, key: Text?) -> Dot? { (try shelf.get(try key)).dots.first() }
 
-pub fn next_volley(shelf: Shelf, thrower: Thrower, take dots: List<Dot>) -> Volley {
+pub fn next_volley(shelf: Shelf, thrower: Thrower, take dots: List<Dot>, _now: Moment) -> Volley {
   claim result.thrower == thrower and identical(result.dots, dots)
   claim every _, volley in shelf { volley.number < result.number }
 

@@ -5,8 +5,23 @@ test "a new volley is told last, whatever order storage gives the others in" {
   var shelf = Shelf()
   shelf["later"] = Volley { thrower: :survey, number: 9, dots: [dots[1]] }
   shelf["earlier"] = Volley { thrower: :player, number: 4, dots: [dots[0]] }
-  shelf["new"] = next_volley(shelf, :player, [dots[2]])
+  shelf["new"] = next_volley(shelf, :player, [dots[2]], Clock.now())
   expect told_volleys(shelf, none).flat_map(volley => volley.dots) == dots
   expect told_volleys(shelf, "new").flat_map(volley => volley.dots) == dots[..2]
   expect dot_under(shelf, "new") == dots[2] and dot_under(shelf, none) is none
+}
+
+// A tab knows none of the shelf as it opens, and may not have heard of another tab's last volleys.
+test "volleys are told in the order that they were made, however little of the shelf each knew" (
+  unheard_counts: List<u8>,
+) {
+  var shelf = Shelf(), made = List<Dot>()
+  for i, unheard in unheard_counts {
+    var known = copy shelf
+    known.retain((key, _) => (key.to_int() else panic("a number")) < i - Int(unheard))
+    made.push(Dot.thrown(:twins, Aim { angle: 36_000 - i, speed: 19_000 }))
+    shelf["{i}"] = next_volley(known, :player, [made[i]], Clock.now() + 1ms * i)
+  }
+
+  expect told_volleys(shelf, none).flat_map(volley => volley.dots) == made
 }
