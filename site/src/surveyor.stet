@@ -24,6 +24,7 @@ pub action survey() {
   claim before plan_survey(_, _, _) { logbook.wait_until_loaded returned _ }
 
   couple = game.couple
+  await logbook.wait_until_loaded()
   await throw_plan(couple, plan_survey(game.dots, game.own_dots, mapping.zoom))
 }
 

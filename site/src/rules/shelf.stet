@@ -50,12 +50,13 @@ pub fn own_volleys(volleys: [Volley]) -> List<Volley> {
 
 pub fn dot_under(shelf: Shelf, key: Text?) -> Dot? { (try shelf.get(try key)).dots.first() }
 
-pub fn next_volley(shelf: Shelf, thrower: Thrower, take dots: List<Dot>, _now: Moment) -> Volley {
+// The shelf may lack volleys that haven't been read back yet, so the number goes by the clock too.
+pub fn next_volley(shelf: Shelf, thrower: Thrower, take dots: List<Dot>, now: Moment) -> Volley {
   claim result.thrower == thrower and identical(result.dots, dots)
   claim every _, volley in shelf { volley.number < result.number }
 
   latest = shelf.map((_, volley) => volley.number).max() else 0
-  Volley { thrower, number: latest + 1, dots }
+  Volley { thrower, number: max(latest + 1, now.ms()), dots }
 }
 
 // Saving a volley under a new key adds each of its dots once, and no dot is lost, even one that's
