@@ -18,10 +18,11 @@ var probe: Probe? = none
 // The throw that's being watched is a blank ring. It can be chosen, but its ending can't be read.
 live ring: List<Dot> = if logbook.dot_in_flight is some(dot) { [dot] } else { [] }
 
-pub live hovered_dot = if @probe is some(at) and dot_under(at) is some(dot) and not @ring.has(dot) {
-  dot
-} else {
-  none
+pub live hovered_dot = told_dot_under_mouse()
+
+fn told_dot_under_mouse() -> Dot? {
+  dot = try dot_under(try @probe)
+  if @ring.has(dot) { none } else { dot }
 }
 
 fn probe_of(event: PointerEvent) -> Probe {
