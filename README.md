@@ -11,9 +11,16 @@ Dots are saved in the browser, and "Share this aim" copies a link. "How it works
 It's written in Stet, whose pages are experimental. It has been tried only in Chromium.
 
     stet run --watch    # serves it at http://127.0.0.1:8080
-    stet test           # needs Node 22.15 or later, and Chromium
+    stet test           # needs Node 22.15 or later, and Chromium. --scripts needs Python too
     stet prove
     stet release        # writes the site to site/dist
+
+## Open questions for the owner
+
+- **Should a saved dot be corrected when its replay ends differently?** A dot keeps the ending that it was saved with. A few in a million that were saved under an earlier referee replay the same path to another verdict, and keep a wrong color or goal. The page could mend a dot as it's replayed, which may take a goal away. Renaming `volleys-1` would hide everyone's dots and goals.
+- **Should near collisions be worked out more exactly?** A rare one leaves the energy off for good. The worst that's known is Odd couple at -5.489° and 6.778 km/s, whose orbit reads 8.1 AU between neighbors of 8.3. The generated test of energy would fail if it drew such an aim, as about one in a million is. Better arithmetic would change what saved dots and shared links replay.
+- **Should a field take a decimal comma?** Typing 7,5 and pressing Enter throws at 7.000. It could be read as 7.5, or refused.
+- **Should two tabs share a survey?** Two that start at once on the same view throw the same aims, and together can take a map past 30,000 dots.
 
 ## The rules that it keeps
 
@@ -21,14 +28,14 @@ The proofs about the page's state assume that Stet's experimental model of a pag
 
 **A pair is declared only when its two stars are bound and the third is clearly escaping.** Bound means that their orbit's energy is negative. Call twice its semi-major axis the pair's reach. The third star has to be over 60 AU away, over three reaches away, and receding faster than the escape speed from one reach nearer. The numbers are briefly wrong in the middle of a near collision. So while the pair is nearer than half its semi-major axis, the referee rules only on a step whose energy is within 0.001 of the launch's. A couple's own orbit has an energy of about 2.
 
-- Proved: every encounter that ends in a pair, or scattered, keeps the rule as it's written here at its last step, and no earlier step had an ending that was missed, outside such a close pass. fairness.stet spells the rules out with none of the referee's code.
+- Proved: every encounter that ends in a pair, or scattered, keeps the rule as it's written here at its last step, and an earlier ending was passed over only in such a close pass, with the energy off. fairness.stet spells the rules out with none of the referee's code.
 - Proved, about harm: the leaver is receding fast enough to escape all three stars' mass, to within a part in a thousand, and is over 1.8 times as far from each of the pair as they are from each other. Scattered stars are all parting, and no two are bound. These hold for stars of 0.5 to 2 Suns, whose coordinates and speeds are within a million, and which are over 150 meters apart.
 - Only tested: that real encounters end within those limits, that the sky's energy is added up rightly, and that a verdict stays true. Tests run encounters on long afterward, to see that the pair keeps its orbit and the leaver keeps going.
 
 **An encounter that outlasts the clock is undecided.** The clock runs for 3,000 years.
 
-- Proved: an encounter is undecided if its last step isn't within the clock, and only then. Its dot gets the undecided color just when it is, and it wins no goal but Last dance.
-- Only tested: that time moves forward, so that every encounter does end.
+- Proved: an encounter is undecided if its last step isn't within the clock, and only then. It isn't kept undecided by an error in its energy, except while the pair is in a close pass. Its dot gets the undecided color just when it is, and it wins no goal but Last dance.
+- Only tested: that time moves forward, so that every encounter does end, and that a close pass is soon over.
 
 **Every throw adds exactly one dot.** That includes a throw that's interrupted, a repeat of an earlier aim, and each throw of a survey.
 
@@ -36,13 +43,13 @@ The proofs about the page's state assume that Stet's experimental model of a pag
 - Proved, of the map: a couple's list of dots has each of its saved dots as often as it was saved, apart from the one whose ending is still secret. The player's own list has none of a survey's. One more saved volley adds just its own dots.
 - Proved, of erasing: it empties that couple's map, or leaves just the player's own dots, and all of those. Other maps lose nothing, unless a saved volley has been edited by hand to mix couples.
 - Those proofs stop at `save` and `forget` in logbook.stet, and at the other core. They take it that storage adds or removes the one record that it's asked to, that nothing else in that file changes it, and that a random key is new.
-- Only tested: storage itself, against a plain list of throws, and through reloads, two tabs at once and a full disk. Also that a gesture or a key throws once, that Survey starts with the right plan, that an ending is told at its verdict, and that dots are erased only after a question is answered, and as it said.
+- Only tested: storage itself, against a plain list of throws, and through reloads, two tabs at once and a full disk. Also that a gesture or a key throws once, that Survey waits for the saved dots and plans different aims that are all in view, that the fields show the aim that's thrown, that an ending is told at its verdict, and that dots are erased only after a question is answered, and as it said.
 
 **A dot replays the same encounter.** An aim is two whole numbers, and an encounter is worked out in full before it's shown.
 
-- Proved: an encounter starts at its launch and goes on a step at a time. Its film has every one of those steps in order, has its ending, and times the verdict at the last of them. Replaying a dot starts its film from the beginning, and a film is never on stage beside any couple or aim but its own. A new dot's film ends as the dot says.
+- Proved: an encounter starts at its launch and goes on a step at a time. Its film has every one of those steps in order, has its ending, and times the verdict at the last of them. Any sky that it gives out is one of its steps. Replaying a dot starts its film from the beginning, and a film is never on stage beside any couple or aim but its own. A new dot's film ends as the dot says.
 - Proved, too: a link loses nothing, and the search for a dot gives the nearest one in the frame that's within reach. A goal goes to the first throw in the player's list that met it.
-- Only tested: that a film's frames come at rising times and are blended rightly, that saving a dot loses nothing, that the player's list is oldest first, and that a click searches at the right place and replays what it finds. A saved dot's ending is trusted when it's read back.
+- Only tested: that a film's frames come at rising times and are blended rightly, that saving a dot loses nothing, that the player's list is oldest first, even with a throw made as the page opens, and that a click searches at the right place and replays what it finds, including the blank ring. A saved dot's ending is trusted when it's read back.
 - Only tested: that surveys, which run as Wasm, agree with replays, which don't. For each couple, the color of every dot of a whole survey is compared with a single throw's. The ten longest that were decided are also replayed on the page, and their figures compared.
 
 Gravity is only tested: against Kepler's third law, a plain Runge-Kutta model, the conservation of energy, and Burrau's problem, which is given finer steps than the page uses. A long tangle magnifies rounding, so it's repeatable but isn't the exact path that real stars would take. The drawings, the figures and what meets each goal are only tested.
@@ -51,13 +58,12 @@ Gravity is only tested: against Kepler's third law, a plain Runge-Kutta model, t
 
 - A fast throw can leave no pair at all. That's "scattered", and is declared when every two stars are over 60 AU apart and parting at more than the escape speed from all three.
 - The stars are points in a plane, and never collide. The couple starts from the same place each time.
-- A dot is saved at the throw, and shows as a blank ring until its verdict or until you move on.
+- A dot is saved at the throw, and shows as a blank ring until its verdict or until you move on. Choosing the ring starts its dance again.
 - A survey fills a map no further than 30,000 dots, going by those that it has when the survey starts. Your own throws are never refused.
-- Any change to the arithmetic in motion.stet, or to the launch or the referee, changes what saved dots replay. A test pins three long encounters. If you mean to change them, rename `volleys-1` in logbook.stet.
-- That name was kept when the referee learned to wait out near collisions, since a new one would hide everyone's dots and goals. About four in a million dots that were saved before then replay the same path to a later verdict, and may keep a color or a goal that was wrong.
+- Any change to the arithmetic in motion.stet, or to the launch or the referee, changes what saved dots replay. A test pins three long encounters. If you mean to change them, rename `volleys-1` in logbook.stet. It's been kept through fixes to the referee that changed no path, and only a few verdicts in a million.
 
 ## The code
 
-In site/src, rules/ has the physics, the referee and all else that's plain functions. Its fairness.stet and fairness_steps.stet are only for proofs and tests. The files at the top hold the page's state, paint/ draws the two canvases, and views/ has the markup.
+In site/src, rules/ has the physics, the referee and all else that's plain functions. Its fairness.stet and fairness_steps.stet are only for proofs and tests. The files at the top hold the page's state, paint/ draws the two canvases, and views/ has the markup. The script in test/ uses the page before storage has been read, which a page test can't.
 
 It uses Stet's look, icons, tabs, dialogs, toasts, tooltips and shortcuts, with extra/gestures and the rules and buttons of extra/zoomable. It leaves out the `Zoomable` view, which enlarges a finished picture, because the map has to be redrawn with small dots at each scale. It leaves out extra/data_table because the latest throws are a short list of buttons, with nothing to sort or filter.
