@@ -26,7 +26,8 @@ const drawn = new Promise(done => {
 class Browser:
     """Chromium, which takes commands on file 3 and answers on file 4."""
 
-    def __init__(self, program, profile):
+    def __init__(self, program, profile, address):
+        self.address = address
         self.process = subprocess.Popen(
             ["sh", "-c", 'exec "$@" 3<&0 4>&1 >/dev/null 2>&1', "sh", program, "--headless",
              "--no-sandbox", "--remote-debugging-pipe", f"--user-data-dir={profile}"],
@@ -57,7 +58,7 @@ class Browser:
               if (count() != '0 throws') throw 'the dots were read back too soon';
               {steps}
             }}).catch(String).then(result => sleep(1000).then(() => report(JSON.stringify(result))))""")
-        self.call("Page.navigate", url=os.environ["URL"])
+        self.call("Page.navigate", url=self.address)
         message = self.read_until(lambda message: message.get("method") == "Runtime.bindingCalled")
         self.call("Page.removeScriptToEvaluateOnNewDocument", **script)
         return json.loads(message["params"]["payload"])
@@ -94,12 +95,12 @@ def main():
     handler = http.server.SimpleHTTPRequestHandler
     handler.log_message = lambda *_: None
     server = http.server.ThreadingHTTPServer(
-        ("127.0.0.1", int(os.environ["PORT"])), functools.partial(handler, directory=os.environ["SITE"]))
+        ("127.0.0.1", 0), functools.partial(handler, directory=os.environ["SITE"]))
     threading.Thread(target=server.serve_forever, daemon=True).start()
 
     failures = 0
     with tempfile.TemporaryDirectory(ignore_cleanup_errors=True) as profile:
-        browser = Browser(program, profile)
+        browser = Browser(program, profile, f"http://127.0.0.1:{server.server_port}/")
         time_limit = threading.Timer(120, browser.process.kill)
         time_limit.start()
         try:
