@@ -1,6 +1,9 @@
+import random
 import test_tabs
 import test_tabs { BrowserTab, css }
-import ../helpers { listed_throws, map, open_page, shown_aim, sky, throw_count, verdict }
+import ../helpers {
+  choose_couple, listed_throws, map, open_page, shown_aim, sky, throw_count, verdict,
+}
 
 with test_tabs
 
@@ -53,12 +56,13 @@ test "whatever has been typed, and however the aim is then moved, the fields sho
 
 const angle_field = "Aim in °"
 const speed_field = "Speed in km/s"
+const fields = [angle_field, speed_field]
 const advice = "Type a number, such as 7.5"
 
 // The fields that are marked as wrong. Each has to be described by advice that's on show.
 fn marked(tab: BrowserTab) -> List<Text> {
   var found = List<Text>()
-  for field in [angle_field, speed_field] {
+  for field in fields {
     if tab.attribute(field, "aria-invalid") != "true" { continue }
     id = tab.attribute(field, "aria-describedby") else panic("it has no description")
     expect tab.texts(css("#{id}[role=alert]")) == [advice]
@@ -122,4 +126,112 @@ test "the advice goes when the text is corrected, or a replay sets the very same
   tab.click("Stole red -4.000° at 7.000 km/s")
   expect tab.is_visible("Pause") and verdict(tab) == [] and marked(tab) == []
   expect shown_aim(tab) == ("-4.000", "7.000") and throw_count(tab) == "1 throw"
+}
+
+// What's typed, and the aim and the speed that it stands for, worked out by hand.
+const entries: List<(Text, List<Text>)> = [
+  ("7,5", ["7.500", "7.500"]),
+  ("1,000", ["1.000", "1.000"]),
+  (" 12.3456 ", ["12.346", "12.346"]),
+  ("-,25", ["-0.250", "1.000"]),
+  ("500", ["36.000", "19.000"]),
+  ("9,", ["9.000", "9.000"]),
+  ("1,000.5", []),
+  ("1 2", []),
+  ("8 km/s", []),
+  ("", []),
+]
+
+// A plain model of a field. Its text is the number that it stands for, or else just what was typed.
+data ModelField { text: Text, is_number: Bool = true, is_marked: Bool = false }
+
+fn model_of_shown_aim(tab: BrowserTab) -> List<ModelField> {
+  (degrees, speed) = shown_aim(tab)
+  [ModelField { text: degrees }, ModelField { text: speed }]
+}
+
+fn mark_wrong_ones(edit model: List<ModelField>) {
+  for edit field in model { field.is_marked = not field.is_number }
+}
+
+fn type_an_entry(pick: Int, tab: BrowserTab, edit model: List<ModelField>) {
+  at = pick % 2
+  (text, numbers) = entries[pick / 2 % entries.size]
+  tab.press_in(fields[at], "ctrl+a")
+  if text.is_empty() { tab.press("backspace") } else { tab.paste(fields[at], text) }
+  model[1 - at].is_marked = not model[1 - at].is_number
+  model[at] = match numbers.get(at) {
+    some(number) => ModelField { text: number }
+    none => ModelField { ..model[at], text, is_number: false }
+  }
+}
+
+fn try_to_throw(pick: Int, tab: BrowserTab, edit model: List<ModelField>) {
+  before = throw_count(tab)
+  match pick % 5 {
+    0 | 1 => tab.press_in(fields[pick % 5], "enter")
+    2 => tab.press_in("Speed", "enter")
+    3 => tab.click("Throw")
+    else => tab.press_in("Throw", "t")
+  }
+
+  mark_wrong_ones(edit model)
+  expect (throw_count(tab) != before) == model.all(field => field.is_number)
+  if throw_count(tab) != before {
+    expect listed_throws(tab)[0] == "Dancing… {model[0].text}° at {model[1].text} km/s"
+  }
+}
+
+fn set_aim_elsewhere(pick: Int, tab: BrowserTab, edit model: List<ModelField>) {
+  if tab.is_visible("Aim again") { tab.click("Aim again") }
+  before = throw_count(tab)
+  match pick % 6 {
+    0 => tab.type("Aim", if tab.value("Aim") == "3" { "4" } else { "3" })
+    1 => tab.type("Speed", if tab.value("Speed") == "8" { "9" } else { "8" })
+    2 => tab.click(sky)
+    3 => tab.click(map)
+    4 => tab.click(css(".throws li:first-child button"))
+    else => drag_finger(tab, sky)
+  }
+
+  expect (throw_count(tab) != before) == (pick % 6 == 5)
+  model = model_of_shown_aim(tab)
+}
+
+fn leave_aim_alone(pick: Int, tab: BrowserTab, edit model: List<ModelField>) {
+  tab.focus("Throw")
+  match pick % 4 {
+    0 => tab.press("a")
+    1 => tab.press("e")
+    2 => for title in ["Long swing", "Twins"] { choose_couple(tab, title) }
+    else => {
+      tab.finger_down(sky, 200.0, 200.0)
+      tab.cancel_touch()
+    }
+  }
+
+  mark_wrong_ones(edit model)
+}
+
+test "through any mix of moves, a throw is at the numbers in the fields, or isn't made" {
+  set_time_limit(180s)
+  var chance = random.new(each(u64(1), 2, 3))
+  tab = open_page()
+  tab.click("Throw")  // This gives it one to replay.
+  var model = model_of_shown_aim(tab)
+  for _ in 0..60 {
+    pick = chance.below(1200)
+    match chance.below(8) {
+      0..=3 => type_an_entry(pick, tab, edit model)
+      4 | 5 => try_to_throw(pick, tab, edit model)
+      6 => set_aim_elsewhere(pick, tab, edit model)
+      else => leave_aim_alone(pick, tab, edit model)
+    }
+
+    found = marked(tab)
+    for at, field in model {
+      expect field.is_number or tab.value(fields[at]) == field.text
+      expect found.has(fields[at]) == field.is_marked
+    }
+  }
 }
