@@ -19,7 +19,6 @@ It's written in Stet, whose pages are experimental. It has been tried only in Ch
 
 - **Should a saved dot be corrected when its replay ends differently?** A dot keeps the ending that it was saved with. A few in a million that were saved under an earlier referee replay the same path to another verdict, and keep a wrong color or goal. The page could mend a dot as it's replayed, which may take a goal away. Renaming `volleys-1` would hide everyone's dots and goals.
 - **Should near collisions be worked out more exactly?** A rare one leaves the energy off for good. The worst that's known is Odd couple at -5.489° and 6.778 km/s, whose orbit reads 8.1 AU between neighbors of 8.3. The generated test of energy would fail if it drew such an aim, as about one in a million is. Better arithmetic would change what saved dots and shared links replay.
-- **Should a field take a decimal comma?** Typing 7,5 and pressing Enter throws at 7.000. It could be read as 7.5, or refused.
 - **Should two tabs share a survey?** Two that start at once on the same view throw the same aims, and together can take a map past 30,000 dots.
 
 ## The rules that it keeps
@@ -43,7 +42,12 @@ The proofs about the page's state assume that Stet's experimental model of a pag
 - Proved, of the map: a couple's list of dots has each of its saved dots as often as it was saved, apart from the one whose ending is still secret. The player's own list has none of a survey's. One more saved volley adds just its own dots.
 - Proved, of erasing: it empties that couple's map, or leaves just the player's own dots, and all of those. Other maps lose nothing, unless a saved volley has been edited by hand to mix couples.
 - Those proofs stop at `save` and `forget` in logbook.stet, and at the other core. They take it that storage adds or removes the one record that it's asked to, that nothing else in that file changes it, and that a random key is new.
-- Only tested: storage itself, against a plain list of throws, and through reloads, two tabs at once and a full disk. Also that a gesture or a key throws once, that Survey waits for the saved dots and plans different aims that are all in view, that the fields show the aim that's thrown, that an ending is told at its verdict, and that dots are erased only after a question is answered, and as it said.
+- Only tested: storage itself, against a plain list of throws, and through reloads, two tabs at once and a full disk. Also that a gesture or a key throws once, that Survey waits for the saved dots and plans different aims that are all in view, that an ending is told at its verdict, and that dots are erased only after a question is answered, and as it said.
+
+**A throw from the fields is at the numbers that they hold, or isn't made.** A comma is a decimal point. A number is rounded to the thousandth, and one that's out of range goes to the nearest limit. Any other text, or none, stops Enter, Throw and the T key. It stays in its field, which is marked as wrong once you leave it or try to throw. That lasts until you correct it, or set the aim by a slider, the sky, the map or a replay.
+
+- Proved: throwing from the fields makes one throw if both read as numbers, and otherwise none. Its dot is at the aim that was read. Only letting go of the sky throws without reading them. Typing in a field changes just its own text, and leaving one keeps any text that doesn't read as a number.
+- Only tested: how the text is read and rounded to an aim, that the fields show that text, and when they're marked and cleared.
 
 **A dot replays the same encounter.** An aim is two whole numbers, and an encounter is worked out in full before it's shown.
 
@@ -59,6 +63,7 @@ Gravity is only tested: against Kepler's third law, a plain Runge-Kutta model, t
 - A fast throw can leave no pair at all. That's "scattered", and is declared when every two stars are over 60 AU apart and parting at more than the escape speed from all three.
 - The stars are points in a plane, and never collide. The couple starts from the same place each time.
 - A dot is saved at the throw, and shows as a blank ring until its verdict or until you move on. Choosing the ring starts its dance again.
+- Aim again and choosing another couple set no aim, so they leave a wrong field as it is. Meanwhile its slider, the arrow and "Share this aim" go by the last number that it held.
 - A survey fills a map no further than 30,000 dots, going by those that it has when the survey starts. Your own throws are never refused.
 - Any change to the arithmetic in motion.stet, or to the launch or the referee, changes what saved dots replay. A test pins three long encounters. If you mean to change them, rename `volleys-1` in logbook.stet. It's been kept through fixes to the referee that changed no path, and only a few verdicts in a million.
 

@@ -17,6 +17,7 @@ import ./views/help { Help }
 import ./views/map { AimMap }
 import ./views/stage { Stage }
 import ./views/throws { Throws }
+import ./sling
 
 const config = site.Config { base: "./", wasm: ["site/src/rules/encounter"] }
 
@@ -28,6 +29,9 @@ claim never uses surveyor.throw_plan except [surveyor.survey]
 claim never uses logbook.erase except [erasing.erase]
 claim never uses logbook.save except [logbook.add_throw, logbook.add_survey]
 claim never uses logbook.forget except [logbook.erase]
+
+// Only a drag on the sky throws without reading the fields.
+claim never uses game.throw except [game.throw_from_fields, sling.release]
 
 task open_link { sharing.follow_link() }
 

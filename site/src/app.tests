@@ -27,16 +27,17 @@ test "an encounter that outlasts the clock is undecided" {
   expect tab.texts(role(:timer)) == ["Year 3,000 of 3,000"]
 }
 
-test "the sliders and the fields agree, and a wrong entry becomes an aim that's allowed" {
+test "the sliders and the fields agree, and a number that's out of range goes to its limit" {
   tab = open_page()
   tab.type("Aim", "12.5")
   tab.type("Speed", "7")
   expect shown_aim(tab) == ("12.500", "7.000")
   type_aim(tab, "-500", "fast")
-  expect shown_aim(tab) == ("-36.000", "7.000")
-  expect tab.value("Aim") == "-36"
+  expect shown_aim(tab) == ("-36.000", "fast")
+  expect tab.value("Aim") == "-36" and tab.value("Speed") == "7"
   type_aim(tab, "", "0")
-  expect shown_aim(tab) == ("-36.000", "1.000")
+  expect shown_aim(tab) == ("", "1.000")
+  expect tab.value("Aim") == "-36" and tab.value("Speed") == "1"
 }
 
 test "the keys throw, skip and go back to aiming, and a held key throws once" {
@@ -68,6 +69,8 @@ test "keys do nothing in a field or behind the help, and Enter in a field throws
   tab.press("t")
   expect tab.is_visible("May I cut in?") and throw_count(tab) == "0 throws"
   tab.click("Back to the stars")
+  expect tab.value("Aim in °").contains("t")
+  tab.type("Aim in °", "-14")
   tab.type("Speed in km/s", "50")
   tab.press("enter")
   expect throw_count(tab) == "1 throw" and shown_aim(tab) == ("-14.000", "19.000")

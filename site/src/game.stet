@@ -3,6 +3,7 @@ import ./logbook
 import ./rules/aim { Aim }
 import ./rules/couple { Couple }
 import ./rules/dots { Dot }
+import ./rules/fields { Field, Fields, read_number }
 import ./rules/goals { Goal }
 import ./rules/scene { Scene }
 
@@ -12,6 +13,8 @@ var scene = Scene.aiming(:twins, Aim { angle: -14_000, speed: 2500 })
 pub live couple = @scene.couple
 pub live aim = @scene.aim
 pub live film = @scene.film
+
+pub var fields = Fields()
 
 pub var seconds = 0.0
 pub var is_playing = false
@@ -25,7 +28,19 @@ pub live throw_count = @dots.size + if logbook.dot_in_flight is none { 0 } else 
 pub live winners = Map.of(Goal.all, goal => (goal, goal.winner(@own_dots)))
 pub live goals_won_here = Goal.all.filter(goal => @winners[goal]?.aim == @aim)
 
-pub fn set_aim(new_aim: Aim) { show(Scene.aiming(@couple, new_aim)) }
+pub fn set_aim(new_aim: Aim) {
+  @fields = Fields()
+  show(Scene.aiming(@couple, new_aim))
+}
+
+// The aim follows a number as it's typed.
+pub fn type_in(field: Field, text: Str) {
+  @fields.enter(field, text)
+  amount = read_number(text) else return
+  show(Scene.aiming(@couple, field.adjusted(@aim, amount)))
+}
+
+pub fn leave_field(field: Field) { @fields.finish(field) }
 
 pub fn set_couple(new_couple: Couple) { show(Scene.aiming(new_couple, @aim)) }
 
@@ -35,6 +50,19 @@ fn show(take next: Scene) {
   @is_playing = next.film is not none
   @seconds = 0.0
   @scene = next
+}
+
+pub fn throw_from_fields() {
+  // It throws if both fields hold numbers, and only then, and the dot is at those numbers.
+  claim throw.calls.size == if (old @fields).aim(old @scene.aim) is none { 0 } else { 1 }
+  claim before logbook.add_throw(added) { (old @fields).aim(old @scene.aim) == added.aim }
+
+  if @fields.aim(@aim) is some(typed) {
+    set_aim(typed)
+    throw()
+  } else {
+    for field in Field.all { @fields.finish(field) }
+  }
 }
 
 // The dot is added now, so that it's there however the film is interrupted.
@@ -57,6 +85,7 @@ pub fn replay(dot: Dot) {
   claim @scene.film is not none and @seconds == 0.0 and @is_playing
 
   Window.scroll_into_view("sky")  // On a phone, the dot that was chosen may be far below it.
+  @fields = Fields()
   show(Scene.replaying(dot))
 }
 
@@ -92,4 +121,5 @@ pub fn skip_to_end() { seek(F64.max_value()) }
 
 pub fn toggle_fast() { @is_fast = not @is_fast }
 
-pub fn aim_again() { set_aim(@aim) }
+// This sets no aim, so what's been typed stays.
+pub fn aim_again() { show(Scene.aiming(@couple, @aim)) }

@@ -22,7 +22,7 @@ pub fn press(event: KeyEvent) {
 
   shortcut = @listener.press(event, commands) else return
   match shortcut {
-    :throw => game.throw()
+    :throw => game.throw_from_fields()
     :pause => game.play_or_pause()
     :skip => game.skip_to_end()
     :aim_again => game.aim_again()

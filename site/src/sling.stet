@@ -61,7 +61,7 @@ pub fn release(event: PointerEvent) {
 
 pub fn cancel() {
   held = @grip.take() else return
-  if game.film is none { game.set_aim(held.aim_before) }
+  if held.is_drag and game.film is none { game.set_aim(held.aim_before) }
 }
 
 // A button that's let go in another window is never reported.

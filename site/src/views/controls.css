@@ -1,9 +1,14 @@
 .controls { display: grid; grid-template-columns: 1fr 1fr auto; gap: 0.6rem 1.5rem; align-items: center; max-width: none; }
-.dial { display: grid; grid-template-columns: 1fr auto; gap: 0.25rem; align-items: center; }
+.dial { position: relative; display: grid; grid-template-columns: 1fr auto; gap: 0.25rem; align-items: center; }
 .dial .input { width: 7.75rem; padding-right: 0.6rem; background: var(--panel); white-space: nowrap; }
 .dial .input input { min-width: 0; text-align: right; font-variant-numeric: tabular-nums; }
+.dial .input:has([aria-invalid="true"]) { border-color: #ff5468; outline-color: #ff5468; }
 .dial [type="range"] { grid-column: 1 / -1; width: 100%; }
 .throw { height: 3.25rem; padding-inline: 2rem; font-size: 1.1rem; }
+
+/* It appears as a press takes the focus from its field, so it mustn't move what's being pressed. */
+.advice { position: absolute; right: 0; bottom: calc(100% + 3px); pointer-events: none; }
+.advice:not(:empty) { padding: 0 0.35rem; border-radius: 4px; background: #5c1622; color: #ffe3e6; font-size: 0.8rem; }
 
 @media (max-width: 36rem) {
   .controls { grid-template-columns: 1fr 1fr; column-gap: 1rem; }

@@ -2,7 +2,7 @@ import random
 import test_tabs
 import test_tabs { BrowserTab, css }
 import ../helpers {
-  choose_couple, listed_throws, map, open_page, shown_aim, sky, throw_count, verdict,
+  choose_couple, listed_throws, map, open_page, shown_aim, sky, throw_count, type_aim, verdict,
 }
 
 with test_tabs
@@ -56,13 +56,13 @@ test "whatever has been typed, and however the aim is then moved, the fields sho
 
 const angle_field = "Aim in °"
 const speed_field = "Speed in km/s"
-const fields = [angle_field, speed_field]
+const both_fields = [angle_field, speed_field]
 const advice = "Type a number, such as 7.5"
 
 // The fields that are marked as wrong. Each has to be described by advice that's on show.
 fn marked(tab: BrowserTab) -> List<Text> {
   var found = List<Text>()
-  for field in fields {
+  for field in both_fields {
     if tab.attribute(field, "aria-invalid") != "true" { continue }
     id = tab.attribute(field, "aria-describedby") else panic("it has no description")
     expect tab.texts(css("#{id}[role=alert]")) == [advice]
@@ -128,6 +128,23 @@ test "the advice goes when the text is corrected, or a replay sets the very same
   expect shown_aim(tab) == ("-4.000", "7.000") and throw_count(tab) == "1 throw"
 }
 
+test "the advice is beside its field, and moves nothing from under the press that brings it up" {
+  tab = open_page()
+  width = each(360, 390, 1280)
+  tab.resize(width, 800)
+  parts = css("canvas, input, button")
+  before = tab.bounding_boxes(parts)
+  type_aim(tab, "x", "y")
+  expect marked(tab) == [angle_field, speed_field] and tab.bounding_boxes(parts) == before
+  boxes = tab.bounding_boxes(css(".advice"))
+  expect not boxes[0].overlaps(boxes[1])
+  for at, box in boxes {
+    field = tab.bounding_box(both_fields[at])
+    expect 0.0 <= box.x < field.x < box.x + box.width <= F64(width)
+    expect 0.0 <= field.y - (box.y + box.height) < 10.0
+  }
+}
+
 // What's typed, and the aim and the speed that it stands for, worked out by hand.
 const entries: List<(Text, List<Text>)> = [
   ("7,5", ["7.500", "7.500"]),
@@ -157,8 +174,8 @@ fn mark_wrong_ones(edit model: List<ModelField>) {
 fn type_an_entry(pick: Int, tab: BrowserTab, edit model: List<ModelField>) {
   at = pick % 2
   (text, numbers) = entries[pick / 2 % entries.size]
-  tab.press_in(fields[at], "ctrl+a")
-  if text.is_empty() { tab.press("backspace") } else { tab.paste(fields[at], text) }
+  tab.press_in(both_fields[at], "ctrl+a")
+  if text.is_empty() { tab.press("backspace") } else { tab.paste(both_fields[at], text) }
   model[1 - at].is_marked = not model[1 - at].is_number
   model[at] = match numbers.get(at) {
     some(number) => ModelField { text: number }
@@ -169,7 +186,7 @@ fn type_an_entry(pick: Int, tab: BrowserTab, edit model: List<ModelField>) {
 fn try_to_throw(pick: Int, tab: BrowserTab, edit model: List<ModelField>) {
   before = throw_count(tab)
   match pick % 5 {
-    0 | 1 => tab.press_in(fields[pick % 5], "enter")
+    0 | 1 => tab.press_in(both_fields[pick % 5], "enter")
     2 => tab.press_in("Speed", "enter")
     3 => tab.click("Throw")
     else => tab.press_in("Throw", "t")
@@ -230,8 +247,8 @@ test "through any mix of moves, a throw is at the numbers in the fields, or isn'
 
     found = marked(tab)
     for at, field in model {
-      expect field.is_number or tab.value(fields[at]) == field.text
-      expect found.has(fields[at]) == field.is_marked
+      expect field.is_number or tab.value(both_fields[at]) == field.text
+      expect found.has(both_fields[at]) == field.is_marked
     }
   }
 }
