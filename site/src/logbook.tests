@@ -1,5 +1,12 @@
-import test_tabs { wait }
-import ./helpers { type_aim, listed_throws, open_page, shown_aim, throw_and_skip, verdict }
+import json
+import test_tabs { BrowserTab, becomes_true, css, wait }
+import ./helpers {
+  choose_couple, listed_throws, map_color, on_map, open_page, shown_aim, throw_and_skip,
+  throw_count, type_aim, verdict,
+}
+import ./rules/aim { Aim }
+import ./rules/encounter { Ending }
+import ./rules/helpers as rule_helpers { saved_dot }
 
 with test_tabs
 
@@ -73,4 +80,114 @@ test "the game goes on when nothing can be saved" {
   throw_and_skip(tab, "-4", "5")
   wait(1s)
   expect listed_throws(tab) == [stolen_red]
+}
+
+const notice = "A saved dot had an outdated ending, and has been corrected."
+const undecided = Ending { outcome: :undecided, years: 3000 }
+
+// An earlier referee left this undecided, though it steals gold.
+const misjudged = Aim { angle: -6544, speed: 18_207 }
+
+fn open_with_saved(volleys: [Volley]) -> BrowserTab {
+  tab = open_page()
+  for i, volley in volleys { tab.store_file("volleys-1/{i}", json.encode(volley).bytes) }
+  tab.reload()
+  tab
+}
+
+fn stored_volley(tab: BrowserTab, i: Int) -> Volley {
+  json.decode<Volley>((tab.stored_file("volleys-1/{i}") else panic("it has gone")).text())
+}
+
+fn mine(number: Int, dot: Dot) -> Volley { Volley { thrower: :player, number, dots: [dot] } }
+
+fn notices(tab: BrowserTab) -> Int { tab.count(css("[data-kind]"), showing: notice) }
+
+fn goals_met(tab: BrowserTab) -> List<Text> { tab.texts(css(".met strong")) }
+
+// The map's counts, apart from those that are 0.
+fn counts(tab: BrowserTab) -> List<Text> {
+  tab.texts(css(".legend li")).filter(line => not line.ends_with(" 0"))
+}
+
+test "a replay corrects its dot at the verdict, says so once, and a reload keeps it" {
+  tab = open_with_saved([
+    mine(1, saved_dot(:twins, misjudged, undecided)),
+    mine(2, Dot.thrown(:twins, Aim { angle: -4000, speed: 5000 })),
+  ])
+
+  tab.click("Undecided -6.544° at 18.207 km/s")
+  wait(400ms)
+  tab.click("Aim again")
+  expect counts(tab) == ["Stole red 1", "Undecided 1"] and notices(tab) == 0
+  expect goals_met(tab) == ["Steal the red star", "Last dance"]
+
+  tab.click("Undecided -6.544° at 18.207 km/s")
+  if each(true, false) { tab.click("Skip to the end") }
+  expect becomes_true(10s, () => verdict(tab) != []) and notices(tab) == 1
+  expect verdict(tab)[1] == "Red escapes after 26 years. You and gold share an orbit of 11.7 AU."
+  expect tab.texts(css(".verdict .badge")) == ["Goal: Steal the gold star"]
+  wait(3s)
+  expect notices(tab) == 1
+  for _ in 0..2 {
+    expect throw_count(tab) == "2 throws" and counts(tab) == ["Stole red 1", "Stole gold 1"]
+    expect listed_throws(tab) == [stolen_red, "Stole gold -6.544° at 18.207 km/s"]
+    expect goals_met(tab) == ["Steal the red star", "Steal the gold star"]
+    expect map_color(tab, on_map(tab, -6.544, 18.207)) == "#ffc857"
+    tab.reload()
+  }
+
+  tab.click("Stole gold -6.544° at 18.207 km/s")
+  tab.click("Skip to the end")
+  expect notices(tab) == 0
+}
+
+test "a survey's dot at the same aim is corrected too, and is still the survey's" {
+  aim = Aim { angle: -59, speed: 4873 }
+  stale = saved_dot(:oval, aim, Ending { outcome: :pair(:blue), years: 2210, orbit_size: 6.2 })
+  fresh = saved_dot(:oval, aim, Ending { outcome: :pair(:blue), years: 2531, orbit_size: 11.5 })
+  dots = List.filled_by(100, i => {
+    if i == 40 { stale } else { Dot.thrown(:oval, Aim { angle: 300 * i, speed: 15_000 }) }
+  })
+
+  var survey = Volley { thrower: :survey, number: 2, dots }
+  tab = open_with_saved([mine(1, stale), survey])
+  choose_couple(tab, "Long swing")
+  tab.click("Tightened -0.059° at 4.873 km/s")
+  tab.click("Skip to the end")
+  survey.dots[40] = fresh
+  expect stored_volley(tab, 0) == mine(1, fresh) and stored_volley(tab, 1) == survey
+  expect throw_count(tab) == "101 throws" and notices(tab) == 1
+  tab.click("Clear the surveys")
+  tab.click("Clear")
+  expect counts(tab) == ["Loosened 1"] and listed_throws(tab) == ["Loosened -0.059° at 4.873 km/s"]
+}
+
+test "a dot whose color is right still takes the film's figures, and may win a goal by them" {
+  ending = Ending { outcome: :pair(:gold), years: 373, orbit_size: 2.7 }
+  tab = open_with_saved([mine(1, saved_dot(:uneven, Aim { angle: -5394, speed: 6577 }, ending))])
+  choose_couple(tab, "Odd couple")
+  tab.click("Stole red -5.394° at 6.577 km/s")
+  expect goals_met(tab) == ["Steal the red star"]
+  tab.click("Skip to the end")
+  expect goals_met(tab) == ["Steal the red star", "Slow burn"] and counts(tab) == ["Stole red 1"]
+  expect stored_volley(tab, 0).dots[0].ending == Ending { ..ending, years: 695, orbit_size: 8.5 }
+}
+
+test "a new throw corrects a survey's dot, but not before its verdict" {
+  dots: List<Dot> = [saved_dot(:twins, misjudged, undecided)]
+  tab = open_with_saved([Volley { thrower: :survey, number: 1, dots }])
+  type_aim(tab, "-6.544", "18.207")
+  tab.click("Throw")
+  wait(400ms)
+  expect counts(tab) == ["Undecided 1"]
+  expect becomes_true(10s, () => verdict(tab) != [])
+  expect counts(tab) == ["Stole gold 2"] and notices(tab) == 1
+  expect listed_throws(tab) == ["Stole gold -6.544° at 18.207 km/s"]
+}
+
+test "a throw that contradicts no dot tells of no correction" {
+  tab = open_page()
+  throw_and_skip(tab, "-6,544", "18,207")
+  expect counts(tab) == ["Stole gold 1"] and notices(tab) == 0
 }

@@ -1,3 +1,8 @@
+import json
+import ./aim { Aim }
+import ./couple { Couple }
+import ./dots { Dot }
+import ./encounter { Ending }
 import ./motion { step }
 import ./sky { Body, Sky }
 import ./vector { Vector }
@@ -11,4 +16,11 @@ pub fn after(start: Sky, years: F64) -> Sky {
   var sky = start
   while sky.years < years { sky = step(sky, start.energy()) }
   sky
+}
+
+// A dot as it's read back from storage, where it may have any ending.
+pub fn saved_dot(couple: Couple, aim: Aim, ending: Ending) -> Dot {
+  json.decode<Dot>(
+    "\{\"couple\":{json.encode(couple)},\"aim\":{json.encode(aim)},\"ending\":{json.encode(ending)}}",
+  )
 }
