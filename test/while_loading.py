@@ -85,6 +85,27 @@ def a_throw_is_listed_as_the_latest(browser):
     return listed == [33, 32, 31, 30], listed
 
 
+def a_verdict_corrects_a_dot_that_is_read_back_after_it(browser):
+    # This throw is given a wrong ending on its way to storage.
+    browser.visit("""
+        const put = IDBObjectStore.prototype.put;
+        IDBObjectStore.prototype.put = function (file, ...rest) {
+          return put.call(this, { ...file, body: file.body.replace('"blue"', '"red"') }, ...rest);
+        };
+        throwAt(34);
+        return null""")
+    found = browser.visit("""
+        throwAt(34);
+        for (const key of 'ea') {
+          button('Throw').dispatchEvent(new KeyboardEvent('keydown', { key, bubbles: true }));
+        }
+        await until(() => texts('.throws li button').length > 1);
+        await sleep(1000);
+        return [...texts('.throws li').slice(0, 2), ...texts('[data-kind]')]""")
+    notice = "A saved dot had an outdated ending, and has been corrected."
+    return found == 2 * ["Held steady 34.000° at 2.500 km/s"] + [notice], found
+
+
 def main():
     program = os.environ.get("CHROME_PATH") or shutil.which("chromium")
     if not program:
@@ -104,7 +125,8 @@ def main():
         time_limit = threading.Timer(120, browser.process.kill)
         time_limit.start()
         try:
-            for test in [a_survey_fills_the_gaps_that_the_last_one_left, a_throw_is_listed_as_the_latest]:
+            for test in [a_survey_fills_the_gaps_that_the_last_one_left, a_throw_is_listed_as_the_latest,
+                         a_verdict_corrects_a_dot_that_is_read_back_after_it]:
                 passed, found = test(browser)
                 if not passed:
                     print(f"failed: {test.__name__}, which found {found}")

@@ -1,4 +1,5 @@
 import json
+import random
 import test_tabs { BrowserTab, becomes_true, css, wait }
 import ./helpers {
   choose_couple, listed_throws, map_color, on_map, open_page, shown_aim, throw_and_skip,
@@ -7,6 +8,7 @@ import ./helpers {
 import ./rules/aim { Aim }
 import ./rules/encounter { Ending }
 import ./rules/helpers as rule_helpers { saved_dot }
+import ./rules/wording { aim_text }
 
 with test_tabs
 
@@ -190,4 +192,92 @@ test "a throw that contradicts no dot tells of no correction" {
   tab = open_page()
   throw_and_skip(tab, "-6,544", "18,207")
   expect counts(tab) == ["Stole gold 1"] and notices(tab) == 0
+}
+
+// Each differs from the first by a thousandth, so a correction that spread would be seen.
+const close_aims = [
+  misjudged,
+  Aim { ..misjudged, angle: -6545 },
+  Aim { ..misjudged, speed: 18_208 },
+]
+
+const couples = [Couple.twins, Couple.uneven]
+
+// Its ending may be right, or wrong in any one of its parts.
+fn random_dot(couple: Couple, pick: Int) -> Dot {
+  aim = close_aims[pick % 3]
+  ending = Dot.thrown(couple, aim).ending
+  saved_dot(couple, aim, match pick % 4 {
+    0 => ending
+    1 => Ending { ..ending, outcome: :undecided }
+    2 => Ending { ..ending, years: ending.years + 1 }
+    else => Ending { ..ending, orbit_size: 1.5 }
+  })
+}
+
+test "whatever was saved, a verdict gives every dot of its throw that ending, and changes no more" {
+  set_time_limit(180s)
+  var chance = random.new(each(u64(1), 2, 3)), model = List<Volley>()
+  for i in 0..12 {
+    // Two tabs can give their volleys the same number.
+    (couple, number) = (couples[i % 2], chance.below(3))
+    dots = List.filled_by(4, _ => random_dot(couple, chance.below(12)))
+    model.push(
+      if i % 3 == 0 { Volley { thrower: :survey, number, dots } } else { mine(number, dots[0]) }
+    )
+  }
+
+  (tab, onlooker) = (open_with_saved(model), open_page())
+  for _ in 0..8 {
+    chosen = copy model[chance.below(model.size)].dots[0]
+    for each_tab in [tab, onlooker] { choose_couple(each_tab, chosen.couple.title) }
+    order = [aim_text(chosen.aim)] + tab.texts(css(".throws small"))
+    type_aim(tab, "{chosen.aim.degrees()}", "{chosen.aim.km_per_second()}")
+    tab.click("Throw")
+    before = copy model
+    if finish_or_leave_film(chance.below(6), tab) {
+      right = Dot.thrown(chosen.couple, chosen.aim)
+      for edit volley in model {
+        for edit dot in volley.dots {
+          if dot.couple == right.couple and dot.aim == right.aim { dot = right }
+        }
+      }
+    }
+
+    expect notices(tab) == if model == before { 0 } else { 1 }
+    wait(6s)
+    for i, volley in model { expect stored_volley(tab, i) == volley }
+    expect tab.texts(css(".throws small")) == order
+    expect listed_throws(onlooker) == listed_throws(tab) and counts(onlooker) == counts(tab)
+  }
+}
+
+// Returns whether a film of the latest throw reached its verdict.
+fn finish_or_leave_film(way: Int, tab: BrowserTab) -> Bool {
+  match way {
+    0 => tab.click("Skip to the end")
+    1 => tab.type("Place in the encounter", "999")
+    2 => expect becomes_true(20s, () => verdict(tab) != [])
+    3 => {
+      tab.click("Aim again")
+      tab.click(css(".throws li:first-child button"))
+      tab.press("e")
+    }
+    4 => tab.click("Aim again")
+    else => tab.type("Speed", "9")
+  }
+
+  way < 4
+}
+
+test "two tabs whose films end at the same time both correct their dots of one survey" {
+  dots = close_aims.map(aim => saved_dot(:twins, aim, undecided))
+  tabs = [open_with_saved([Volley { thrower: :survey, number: 1, dots }]), open_page()]
+  type_aim(tabs[0], "-6.544", "18.207")
+  type_aim(tabs[1], "-6.545", "18.207")
+  for tab in tabs { tab.click("Throw") }
+  wait(9s)
+  expect stored_volley(tabs[0], 0).dots
+    == [Dot.thrown(:twins, close_aims[0]), Dot.thrown(:twins, close_aims[1]), dots[2]]
+  for tab in tabs { expect counts(tab) == ["Stole gold 4", "Undecided 1"] }
 }
