@@ -17,7 +17,6 @@ It's written in Stet, whose pages are experimental. It has been tried only in Ch
 
 ## Open questions for the owner
 
-- **Should a saved dot be corrected when its replay ends differently?** A dot keeps the ending that it was saved with. A few in a million that were saved under an earlier referee replay the same path to another verdict, and keep a wrong color or goal. The page could mend a dot as it's replayed, which may take a goal away. Renaming `volleys-1` would hide everyone's dots and goals.
 - **Should near collisions be worked out more exactly?** A rare one leaves the energy off for good. The worst that's known is Odd couple at -5.489° and 6.778 km/s, whose orbit reads 8.1 AU between neighbors of 8.3. The generated test of energy would fail if it drew such an aim, as about one in a million is. Better arithmetic would change what saved dots and shared links replay.
 - **Should two tabs share a survey?** Two that start at once on the same view throw the same aims, and together can take a map past 30,000 dots.
 
@@ -41,7 +40,7 @@ The proofs about the page's state assume that Stet's experimental model of a pag
 - Proved, of throwing: a throw saves one dot, which is the one for the couple and aim on show, and plays that dot's film. A replay hands the logbook no throw. A survey goes through its planned aims in order, each once, until it ends, is stopped or can't reach the other core. It saves each volley that comes back once. Nothing else in the page asks the logbook to add a dot.
 - Proved, of the map: a couple's list of dots has each of its saved dots as often as it was saved, apart from the one whose ending is still secret. The player's own list has none of a survey's. One more saved volley adds just its own dots.
 - Proved, of erasing: it empties that couple's map, or leaves just the player's own dots, and all of those. Other maps lose nothing, unless a saved volley has been edited by hand to mix couples.
-- Those proofs stop at `save` and `forget` in logbook.stet, and at the other core. They take it that storage adds or removes the one record that it's asked to, that nothing else in that file changes it, and that a random key is new.
+- Those proofs stop at `save` and `forget` in logbook.stet, and at the other core. They take it that storage adds, replaces or removes the one record that it's asked to, that nothing else in that file changes it, and that a random key is new.
 - Only tested: storage itself, against a plain list of throws, and through reloads, two tabs at once and a full disk. Also that a gesture or a key throws once, that Survey waits for the saved dots and plans different aims that are all in view, that an ending is told at its verdict, and that dots are erased only after a question is answered, and as it said.
 
 **A throw from the fields is at the numbers that they hold, or isn't made.** A comma is a decimal point. A number is rounded to the thousandth, and one that's out of range goes to the nearest limit. Any other text, or none, stops Enter, Throw and the T key. It stays in its field, which is marked as wrong once you leave it or try to throw. That lasts until you correct it, or set the aim by a slider, the sky, the map or a replay.
@@ -53,8 +52,14 @@ The proofs about the page's state assume that Stet's experimental model of a pag
 
 - Proved: an encounter starts at its launch and goes on a step at a time. Its film has every one of those steps in order, has its ending, and times the verdict at the last of them. Any sky that it gives out is one of its steps. Replaying a dot starts its film from the beginning, and a film is never on stage beside any couple or aim but its own. A new dot's film ends as the dot says.
 - Proved, too: a link loses nothing, and the search for a dot gives the nearest one in the frame that's within reach. A goal goes to the first throw in the player's list that met it.
-- Only tested: that a film's frames come at rising times and are blended rightly, that saving a dot loses nothing, that the player's list is oldest first, even with a throw made as the page opens, and that a click searches at the right place and replays what it finds, including the blank ring. A saved dot's ending is trusted when it's read back.
+- Only tested: that a film's frames come at rising times and are blended rightly, that saving a dot loses nothing, that the player's list is oldest first, even with a throw made as the page opens, and that a click searches at the right place and replays what it finds, including the blank ring.
 - Only tested: that surveys, which run as Wasm, agree with replays, which don't. For each couple, the color of every dot of a whole survey is compared with a single throw's. The ten longest that were decided are also replayed on the page, and their figures compared.
+
+**Once a film has reached its verdict, no dot of its couple and aim says otherwise.** A dot that was saved under an earlier referee may have another ending. It keeps that until a replay or a new throw reaches its verdict, and then takes the film's, which the page tells you once. A goal may be lost or won by that. Correcting never adds, loses, moves or reorders a dot.
+
+- Proved: a correction is started when a film is moved on to its verdict, and only then, with that film's couple, aim and ending. It waits for the saved dots to be read back. Every volley with a dot that says otherwise is saved again under its own key, and no other is saved or removed.
+- Proved, of such a volley: each dot of that couple and aim has the ending, and the rest are unchanged. It keeps its thrower, its number, and its dots' aims in their order. These proofs also stop at `save`.
+- Only tested: that the correction goes on after that wait, that the map, its counts, the list and the goals follow, in another tab and after a reload too, that the list keeps its order, and what the page says.
 
 Gravity is only tested: against Kepler's third law, a plain Runge-Kutta model, the conservation of energy, and Burrau's problem, which is given finer steps than the page uses. A long tangle magnifies rounding, so it's repeatable but isn't the exact path that real stars would take. The drawings, the figures and what meets each goal are only tested.
 

@@ -102,7 +102,7 @@ def a_verdict_corrects_a_dot_that_is_read_back_after_it(browser):
         await until(() => texts('.throws li button').length > 1);
         await sleep(1000);
         return [...texts('.throws li').slice(0, 2), ...texts('[data-kind]')]""")
-    notice = "A saved dot had an outdated ending, and has been corrected."
+    notice = "A saved dot had an outdated ending, and has been corrected.×"  # × dismisses it.
     return found == 2 * ["Held steady 34.000° at 2.500 km/s"] + [notice], found
 
 

@@ -27,8 +27,12 @@ claim never uses logbook.add_survey except [surveyor.throw_volley]
 claim never uses surveyor.throw_volley except [surveyor.throw_plan]
 claim never uses surveyor.throw_plan except [surveyor.survey]
 claim never uses logbook.erase except [erasing.erase]
-claim never uses logbook.save except [logbook.add_throw, logbook.add_survey]
+claim never uses logbook.save except [logbook.add_throw, logbook.add_survey, logbook.correct]
 claim never uses logbook.forget except [logbook.erase]
+
+// Only a film's verdict changes a saved dot.
+claim never uses logbook.correct except [game.correct_dots]
+claim never uses game.correct_dots except [game.seek]
 
 // Only a drag on the sky throws without reading the fields.
 claim never uses game.throw except [game.throw_from_fields, sling.release]

@@ -1,8 +1,10 @@
 // The player's aim, and the encounter that's on the stage.
+import widgets/toasts
 import ./logbook
 import ./rules/aim { Aim }
 import ./rules/couple { Couple }
 import ./rules/dots { Dot }
+import ./rules/encounter { Ending }
 import ./rules/fields { Field, Fields, read_number }
 import ./rules/goals { Goal }
 import ./rules/scene { Scene }
@@ -104,10 +106,44 @@ task play {
 }
 
 pub fn seek(to: F64) {
-  length = @film?.seconds() else return
-  @seconds = to.clamp(0.0, length)
-  if @has_verdict { logbook.tell_ending() }
-  if @seconds == length { @is_playing = false }
+  // Dots are corrected just when a film comes to its verdict, and to that film's ending.
+  claim correct_dots called
+    == ((old @scene.film) is some(playing)
+      and not (old @has_verdict)
+      and to.clamp(0.0, playing.seconds()) >= playing.verdict_seconds)
+
+  claim before correct_dots(of_couple, at_aim, ending) {
+    of_couple == @scene.couple
+      and at_aim == @scene.aim
+      and @scene.film is some(playing)
+      and identical(ending, playing.ending)
+  }
+
+  shown = @film else return
+  had_verdict = @has_verdict
+  @seconds = to.clamp(0.0, shown.seconds())
+  if @seconds == shown.seconds() { @is_playing = false }
+  if @has_verdict and not had_verdict {
+    logbook.tell_ending()
+    correct_dots(@couple, @aim, shown.ending)
+  }
+}
+
+// A dot that was saved under an earlier referee may disagree with its film.
+action correct_dots(of_couple: Couple, at_aim: Aim, ending: Ending) {
+  queue if running
+
+  claim before logbook.correct(given_couple, given_aim, given_ending) {
+    given_couple == of_couple
+      and given_aim == at_aim
+      and identical(given_ending, ending)
+      and logbook.wait_until_loaded returned _
+  }
+
+  await logbook.wait_until_loaded()
+  if logbook.correct(of_couple, at_aim, ending) {
+    toasts.show("A saved dot had an outdated ending, and has been corrected.")
+  }
 }
 
 // At the end of a film, this plays it again.

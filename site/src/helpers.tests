@@ -72,6 +72,8 @@ pub fn map_color(tab: BrowserTab, pixel: (F64, F64)) -> Text {
 
 pub fn throw_count(tab: BrowserTab) -> Text { tab.texts(css("#throw-count")).join("") }
 
+pub const correction_notice = "A saved dot had an outdated ending, and has been corrected."
+
 pub fn choose_couple(tab: BrowserTab, title: Str) { tab.click(css("[role=tab]", showing: title)) }
 
 pub fn survey_briefly(tab: BrowserTab) {

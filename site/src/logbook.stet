@@ -2,8 +2,10 @@
 // tabs can throw at once without losing each other's dots.
 import page
 import storage
+import ./rules/aim { Aim }
 import ./rules/couple { Couple }
 import ./rules/dots { Dot, Thrower, Volley, copies, dots_of }
+import ./rules/encounter { Ending }
 import ./rules/shelf { dot_under, is_erased, next_volley, own_volleys, times_told, told_volleys }
 
 live saved = storage.records<Volley>("volleys-1")
@@ -68,6 +70,32 @@ pub fn erase(couple: Couple, keeps_own: Bool) {
     if keeps_own and volley.thrower is :player { continue }
     if volley.dots.any(dot => dot.couple == couple) { forget(key) }
   }
+}
+
+// Gives this ending to every dot of this couple and aim. Returns whether any had another.
+pub fn correct(couple: Couple, aim: Aim, ending: Ending) -> Bool {
+  // A volley is only ever replaced by its own correction, so none is added or lost.
+  claim before save(key, volley) {
+    (old @saved.all).get(key) is some(was) and identical(volley, was.corrected(couple, aim, ending))
+  }
+
+  claim forget never called
+  claim result == save called
+
+  // The volleys that are saved are just those with a dot that says otherwise.
+  claim every key, volley in old @saved.all {
+    save(key: key) called
+      == volley.dots.any(dot => dot.couple == couple and dot.aim == aim and dot.ending != ending)
+  }
+
+  var has_corrected = false
+  for key, volley in copy @saved.all {
+    if not volley.dots.any(dot => dot.contradicts(couple, aim, ending)) { continue }
+    save(key, volley.corrected(couple, aim, ending))
+    has_corrected = true
+  }
+
+  has_corrected
 }
 
 pub fn tell_ending() { @secret_key = none }

@@ -2,8 +2,8 @@ import json
 import random
 import test_tabs { BrowserTab, becomes_true, css, wait }
 import ./helpers {
-  choose_couple, listed_throws, map_color, on_map, open_page, shown_aim, throw_and_skip,
-  throw_count, type_aim, verdict,
+  choose_couple, correction_notice, listed_throws, map_color, on_map, open_page, shown_aim,
+  throw_and_skip, throw_count, type_aim, verdict,
 }
 import ./rules/aim { Aim }
 import ./rules/encounter { Ending }
@@ -84,7 +84,6 @@ test "the game goes on when nothing can be saved" {
   expect listed_throws(tab) == [stolen_red]
 }
 
-const notice = "A saved dot had an outdated ending, and has been corrected."
 const undecided = Ending { outcome: :undecided, years: 3000 }
 
 // An earlier referee left this undecided, though it steals gold.
@@ -103,7 +102,7 @@ fn stored_volley(tab: BrowserTab, i: Int) -> Volley {
 
 fn mine(number: Int, dot: Dot) -> Volley { Volley { thrower: :player, number, dots: [dot] } }
 
-fn notices(tab: BrowserTab) -> Int { tab.count(css("[data-kind]"), showing: notice) }
+fn notices(tab: BrowserTab) -> Int { tab.count(css("[data-kind]"), showing: correction_notice) }
 
 fn goals_met(tab: BrowserTab) -> List<Text> { tab.texts(css(".met strong")) }
 
@@ -248,6 +247,12 @@ test "whatever was saved, a verdict gives every dot of its throw that ending, an
     wait(6s)
     for i, volley in model { expect stored_volley(tab, i) == volley }
     expect tab.texts(css(".throws small")) == order
+    expect listed_throws(onlooker) == listed_throws(tab) and counts(onlooker) == counts(tab)
+  }
+
+  onlooker.reload()
+  for couple in couples {
+    for each_tab in [tab, onlooker] { choose_couple(each_tab, couple.title) }
     expect listed_throws(onlooker) == listed_throws(tab) and counts(onlooker) == counts(tab)
   }
 }

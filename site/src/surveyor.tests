@@ -1,8 +1,9 @@
 import test_tabs { BrowserTab, becomes_true, css, wait }
 import extra/zoomable/zoom { Zoom }
 import ./helpers {
-  choose_couple, click_map, listed_throws, map, map_color, on_map, on_map_of_size, open_page,
-  shown_aim, survey_briefly, throw_and_skip, throw_count, type_aim, verdict,
+  choose_couple, click_map, correction_notice, listed_throws, map, map_color, on_map,
+  on_map_of_size, open_page, shown_aim, survey_briefly, throw_and_skip, throw_count, type_aim,
+  verdict,
 }
 import ./rules/couple { Couple }
 import ./rules/dots { Dot }
@@ -99,6 +100,7 @@ test "a survey finds the same ending for each aim as a single throw does, and as
     click_map(tab, on_map(tab, dot.aim.degrees(), dot.aim.km_per_second()))
     tab.click("Skip to the end")
     expect verdict(tab) == [headline(fate_of(dot.ending)), story(dot.ending)]
+    expect not tab.has_text(css("body"), correction_notice)
   }
 }
 

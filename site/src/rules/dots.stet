@@ -4,7 +4,8 @@ import ./aim { Aim }
 import ./couple { Couple }
 import ./encounter { Encounter, Ending, endings_of }
 
-// A dot comes only from a real throw, or from reading back one that was saved.
+// A dot comes only from a real throw, or from reading back one that was saved. Its ending may be
+// corrected later.
 pub type Dot { pub readonly couple: Couple, pub readonly aim: Aim, pub readonly ending: Ending }
 pub Dot is Json
 
@@ -43,6 +44,32 @@ pub Volley is Json
 pub spec fn copies(dot: Dot, dots: [Dot]) -> Int { dots.count(other => identical(other, dot)) }
 
 fn Volley.dots_for(self, couple: Couple) -> List<Dot> { @dots.filter(dot => dot.couple == couple) }
+
+// Whether this is a dot of that couple and aim, and says that they end some other way.
+pub fn Dot.contradicts(self, couple: Couple, aim: Aim, ending: Ending) -> Bool {
+  @couple == couple and @aim == aim and @ending != ending
+}
+
+pub fn Volley.corrected(self, couple: Couple, aim: Aim, ending: Ending) -> Volley {
+  // No dot is added, lost, moved or reordered, and none changes hands.
+  claim result.thrower == @thrower and result.number == @number and result.dots.size == @dots.size
+  claim every i, dot in @dots {
+    result.dots[i].couple == dot.couple and result.dots[i].aim == dot.aim
+  }
+
+  // Each dot of that couple and aim has the ending, and no other dot changes.
+  claim every i, dot in result.dots {
+    if dot.couple == couple and dot.aim == aim {
+      dot.ending == ending or identical(dot.ending, ending)
+    } else {
+      identical(dot, @dots[i])
+    }
+  }
+
+  dots =
+    @dots.map(dot => if dot.contradicts(couple, aim, ending) { Dot { ..dot, ending } } else { dot })
+  Volley { ..self, dots }
+}
 
 // The dots on one couple's map.
 pub fn dots_of(volleys: [Volley], couple: Couple) -> List<Dot> {

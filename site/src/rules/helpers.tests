@@ -21,6 +21,6 @@ pub fn after(start: Sky, years: F64) -> Sky {
 // A dot as it's read back from storage, where it may have any ending.
 pub fn saved_dot(couple: Couple, aim: Aim, ending: Ending) -> Dot {
   json.decode<Dot>(
-    "\{\"couple\":{json.encode(couple)},\"aim\":{json.encode(aim)},\"ending\":{json.encode(ending)}}",
+    "\{\"couple\":{json.encode(couple)},\"aim\":{json.encode(aim)},\"ending\":{json.encode(ending)}}"
   )
 }
