@@ -15,10 +15,11 @@ It's written in Stet, whose pages are experimental. It has been tried only in Ch
     stet prove
     stet release        # writes the site to site/dist
 
-## Open questions for the owner
+## Known limits
 
-- **Should near collisions be worked out more exactly?** A rare one leaves the energy off for good. The worst that's known is Odd couple at -5.489° and 6.778 km/s, whose orbit reads 8.1 AU between neighbors of 8.3. The generated test of energy would fail if it drew such an aim, as about one in a million is. Better arithmetic would change what saved dots and shared links replay.
-- **Should two tabs share a survey?** Two that start at once on the same view throw the same aims, and together can take a map past 30,000 dots.
+- **A rare near collision leaves the energy off for good.** The worst that's known is Odd couple at -5.489° and 6.778 km/s, whose orbit reads 8.1 AU between neighbors of 8.3. The arithmetic stays, since saved dots and shared links have to replay the same paths. The generated test of energy would fail if it drew such an aim, as about one in a million is.
+- **Two tabs don't share a survey.** Two that start at once on the same view throw the same aims, and together can take a map past 30,000 dots.
+- **If two tabs change one saved volley in the same instant, the later save wins.** A volley is one throw of yours, or 100 of a survey's. So a correction could undo another tab's, which the next replay makes again, or bring back a volley that the other tab was just erasing.
 
 ## The rules that it keeps
 
