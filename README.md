@@ -4,6 +4,7 @@ Throw a third star at an orbiting pair, and try to leave with the partner you wa
 
 - **Throw.** You're the blue star. Drag across the sky and let go, or set the aim and speed and press Throw. You can pause, hurry, skip or rewind the dance.
 - **Read the map.** Each throw leaves a dot, colored by how it ended. Choose a dot to watch it again, or a gap to aim there. Survey makes 2,000 real throws across the part that's in view, so zoom in on a border and survey again.
+- **Watch two dances part.** At a verdict, pin the film as a ghost, or nudge its aim, which pins it and throws one step away. The ghost's hollow stars dance beside yours, and the clock tells when they part.
 - **Meet the goals.** There are eight, for each of three couples. Only your own throws count.
 
 Dots are saved in the browser, and "Share this aim" copies a link. "How it works" lists the keys.
@@ -44,7 +45,7 @@ The proofs about the page's state assume that Stet's experimental model of a pag
 - Those proofs stop at `save` and `forget` in logbook.stet, and at the other core. They take it that storage adds, replaces or removes the one record that it's asked to, that nothing else in that file changes it, and that a random key is new.
 - Only tested: storage itself, against a plain list of throws, and through reloads, two tabs at once and a full disk. Also that a gesture or a key throws once, that Survey waits for the saved dots and plans different aims that are all in view, that an ending is told at its verdict, and that dots are erased only after a question is answered, and as it said.
 
-**A throw from the fields is at the numbers that they hold, or isn't made.** A comma is a decimal point. A number is rounded to the thousandth, and one that's out of range goes to the nearest limit. Any other text, or none, stops Enter, Throw and the T key. It stays in its field, which is marked as wrong once you leave it or try to throw. That lasts until you correct it, or set the aim by a slider, the sky, the map or a replay.
+**A throw from the fields is at the numbers that they hold, or isn't made.** A comma is a decimal point. A number is rounded to the thousandth, and one that's out of range goes to the nearest limit. Any other text, or none, stops Enter, Throw and the T key. It stays in its field, which is marked as wrong once you leave it or try to throw. That lasts until you correct it, or set the aim by a slider, the sky, the map, a replay or a nudge.
 
 - Proved: throwing from the fields makes one throw if both read as numbers, and otherwise none. Its dot is at the aim that was read. Only letting go of the sky throws without reading them. Typing in a field changes just its own text, and leaving one keeps any text that doesn't read as a number.
 - Only tested: how the text is read and rounded to an aim, that the fields show that text, and when they're marked and cleared.
@@ -61,6 +62,14 @@ The proofs about the page's state assume that Stet's experimental model of a pag
 - Proved: a correction is started when a film is moved on to its verdict, and only then, with that film's couple, aim and ending. It waits for the saved dots to be read back. Every volley with a dot that says otherwise is saved again under its own key, and no other is saved or removed.
 - Proved, of such a volley: each dot of that couple and aim has the ending, and the rest are unchanged. It keeps its thrower, its number, and its dots' aims in their order. These proofs also stop at `save`.
 - Only tested: that the correction goes on after that wait, that the map, its counts, the list and the goals follow, in another tab and after a reload too, that the list keeps its order, and what the page says.
+
+**A ghost is a dot on its own couple's map.** A film can be pinned from its verdict on, in place of that couple's ghost. A reload keeps it, and links neither carry nor change it. When clearing leaves no dot at its aim, it goes for good.
+
+**A ghost changes nothing, and shows its own encounter at the year on the clock.** Every film has the same paths, ending, pace and camera with it as without. Pinning adds no dot and wins no goal. The ghost's stars go at their own verdict, and their trails stay.
+
+**Two dances part in the same year whichever is the ghost, and however they're watched.** That's the first whole year, up to the earlier verdict, in which some star is over 5 AU from its ghost. The page says so once the clock reads that year. If there's none, it says that they're still together, from the earlier verdict on.
+
+**A nudge pins the film on show, and is a throw of yours one step from that film's aim.** It's offered only from the verdict on, and never past a limit. It ignores what the fields hold, and sets them as a replay does.
 
 Gravity is only tested: against Kepler's third law, a plain Runge-Kutta model, the conservation of energy, and Burrau's problem, which is given finer steps than the page uses. A long tangle magnifies rounding, so it's repeatable but isn't the exact path that real stars would take. The drawings, the figures and what meets each goal are only tested.
 
