@@ -15,7 +15,7 @@ test "each throw's dot is at its aim, in its ending's color, and is counted in t
     (-4.0, 12.0, "#ffc857"),
     (-14.0, 12.0, "#6fe3ff"),
     (30.0, 12.0, "#3f7de0"),
-    (10.0, 17.0, "#3a3fa8"),
+    (10.0, 17.0, "#5cc94a"),
     (-10.0, 17.0, "#d98cff"),
     (-24.0, 2.0, "#666b7d"),
   ]
@@ -52,11 +52,25 @@ test "a click near a dot replays exactly that throw, and adds nothing" {
   throw_and_skip(tab, "-4", "12")
   (x, y) = on_map(tab, -10.0, 2.0)
   click_map(tab, (x + 4.0, y - 3.0))
-  expect tab.texts(css(".readout")) == [listed_throws(tab)[1]]
-  expect tab.texts(css(".readout"))[0].ends_with(" -10.003° at 2.007 km/s")
+  expect tab.texts(css(".readout p:first-child")) == [listed_throws(tab)[1]]
+  expect tab.texts(css(".readout p"))[0].ends_with(" -10.003° at 2.007 km/s")
   tab.click("Skip to the end")
   expect verdict(tab) == first_time and shown_aim(tab) == ("-10.003", "2.007")
   expect throw_count(tab) == "2 throws"
+}
+
+test "pointing at a dot gives its years, and its orbit if it has a pair" {
+  tab = open_page()
+  for (degrees, speed, title, figures) in [
+    (18.5, 2.4, "Tightened 18.500° at 2.400 km/s", "301 years, orbit of 2.6 AU"),
+    (-30.0, 2.0, "Stole red -30.000° at 2.000 km/s", "2,478 years, orbit of 8.3 AU"),
+    (-24.0, 2.0, "Undecided -24.000° at 2.000 km/s", "3,000 years"),
+  ] {
+    throw_and_skip(tab, "{degrees}", "{speed}")
+    (x, y) = on_map(tab, degrees, speed)
+    tab.point_at(map, x, y)
+    expect tab.texts(css(".readout p")) == [title, figures]
+  }
 }
 
 test "choosing the blank ring starts its dance again, and keeps its ending quiet" {

@@ -37,7 +37,7 @@ test "a survey's dot is a real throw, which replays to the ending that its color
   tab = open_page()
   survey_briefly(tab)
   count = throw_count(tab)
-  expect map_color(tab, on_map(tab, 18.351, 8.743)) == "#3a3fa8"
+  expect map_color(tab, on_map(tab, 18.351, 8.743)) == "#5cc94a"
   click_map(tab, on_map(tab, 18.351, 8.743))
   tab.click("Skip to the end")
   expect shown_aim(tab) == ("18.351", "8.743")

@@ -7,7 +7,7 @@ pub table Fate | label: Str    | color: Literal {
   stole_gold   | "Stole gold"  | "#ffc857"
   tightened    | "Tightened"   | "#6fe3ff"
   steady       | "Held steady" | "#3f7de0"
-  loosened     | "Loosened"    | "#3a3fa8"
+  loosened     | "Loosened"    | "#5cc94a"
   scattered    | "Scattered"   | "#d98cff"
   undecided    | "Undecided"   | "#666b7d"
 }

@@ -11,6 +11,11 @@ pub fn aim_text(aim: Aim) -> Text {
 
 pub fn years_text(years: Int) -> Text { "{years.with_commas()} years" }
 
+pub fn figures_text(ending: Ending) -> Text {
+  size = ending.orbit_size else return years_text(ending.years)
+  "{years_text(ending.years)}, orbit of {size.to_fixed(1)} AU"
+}
+
 pub table headline(fate: Fate) -> Str {
   :stole_red  => "You leave with the red star"
   :stole_gold => "You leave with the gold star"

@@ -40,7 +40,7 @@ canvas.over-dot { cursor: pointer; }
 }
 
 .welcome { inset: 28% 14% auto; color: var(--muted-foreground); text-align: center; text-wrap: balance; }
-.readout { top: 0.4rem; left: 0.4rem; padding: 0.15rem 0.5rem; border-radius: 6px; background: #05060fe0; font-variant-numeric: tabular-nums; }
+.readout { top: 0.4rem; left: 0.4rem; margin-right: 0.4rem; padding: 0.15rem 0.5rem; border-radius: 6px; background: #05060fe0; font-variant-numeric: tabular-nums; }
 
 /* The zoom buttons sit in the legend's empty corner, where they hide no dots. */
 .key { position: relative; padding-bottom: 0.9rem; }

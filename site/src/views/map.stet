@@ -13,7 +13,7 @@ import ../rules/chart {
 import ../rules/fate { Fate, count_of, fate_of }
 import ../rules/survey { survey_size }
 import ../rules/vector { Vector }
-import ../rules/wording { aim_text }
+import ../rules/wording { aim_text, figures_text }
 import ./survey_buttons { SurveyButtons }
 
 var size: Vector? = none
@@ -101,7 +101,10 @@ view Overlay() {
   if logbook.dot_in_flight is some(dot) { <Marker kind="in-flight" aim={dot.aim}/> }
   if mapping.hovered_dot is some(dot) {
     <Marker kind="hovered" aim={dot.aim}/>
-    <p class="readout"><strong>{fate_of(dot.ending).label}</strong>" {aim_text(dot.aim)}"</p>
+    <div class="readout">
+      <p><strong>{fate_of(dot.ending).label}</strong>" {aim_text(dot.aim)}"</p>
+      <p>{figures_text(dot.ending)}</p>
+    </div>
   }
 }
 
