@@ -8,6 +8,7 @@
   --line: #232842;
   --panel: #10132a;
   --panel-radius: 12px;
+  --playback-strip: 0px;
   background: #090b1a;
 }
 
@@ -49,7 +50,7 @@ body { background: none; }
 @media (max-width: 60rem) {
   .page { padding-inline: 0.75rem; }
   .ballroom { grid-template: none / minmax(0, 1fr); }
-  .floor { grid-template-rows: max(20rem, min(105vw, 62dvh)); }
+  .floor { grid-template-rows: calc(max(20rem, min(105vw, 62dvh)) + var(--playback-strip)); }
   .side { grid-area: auto; width: 100%; max-width: 38rem; margin-inline: auto; }
 }
 
@@ -61,3 +62,6 @@ body { background: none; }
   /* The buttons' words stay for screen readers. */
   .tools > button span { position: absolute; width: 1px; overflow: hidden; clip-path: inset(50%); white-space: nowrap; }
 }
+
+@media (max-width: 36rem) { :root { --playback-strip: 2.75rem; } }
+@media (max-width: 24rem) { .page [role="tab"] { font-size: 0.85rem; } }

@@ -1,5 +1,8 @@
 import test_tabs { css, role, wait }
-import ./helpers { type_aim, map, open_page, shown_aim, sky, throw_and_skip, throw_count, verdict }
+import ./helpers {
+  type_aim, map, open_page, open_sized, shown_aim, sky, survey_briefly, throw_and_skip, throw_count,
+  verdict,
+}
 
 with test_tabs
 
@@ -95,11 +98,31 @@ test "the right button does nothing on any canvas, whatever is on the stage" {
 }
 
 test "the page fits a phone, and the clock is clear of the playback buttons" {
-  tab = open_page()
-  tab.resize(360, 740)
+  set_time_limit(120s)
+  tab = open_sized(each(320, 360, 390), each(false, true))
+  survey_briefly(tab)
+  type_aim(tab, "-35.888", "18.888")
   tab.click("Throw")
-  expect not tab.overflows_horizontally(css("html"))
-  expect not tab.bounding_box(css(".clock")).overlaps(tab.bounding_box(css(".playback")))
+  for part in [
+    css("html"), css("[role=tablist]"), css(".controls"), css(".map"), "Aim in °", "Speed in km/s",
+  ] {
+    expect not tab.overflows_horizontally(part)
+  }
+
+  for part in [css(".playback"), "Aim again"] {
+    expect not tab.bounding_box(css(".clock")).overlaps(tab.bounding_box(part))
+  }
+}
+
+test "on a phone, a finger can slide the film back" {
+  tab = open_sized(each(320, 390), true)
+  throw_and_skip(tab, "-4", "5")
+  slider = tab.bounding_box("Place in the encounter")
+  expect slider.width >= 100.0 and not slider.overlaps(tab.bounding_box(sky))
+  tab.finger_down("Place in the encounter", slider.width - 8.0, slider.height / 2.0)
+  tab.finger_move("Place in the encounter", 0.0, slider.height / 2.0)
+  tab.finger_up()
+  expect tab.texts(role(:timer)) == ["Year 0 of 3,000"] and verdict(tab) == []
 }
 
 test "on a phone, choosing a throw far down the page brings the sky into view" {

@@ -1,9 +1,19 @@
-import test_tabs { BrowserTab, css, open_tab, wait }
+import test_tabs { BrowserTab, css, open_blank_tab, open_tab, wait }
 
 // Few frames a second make a film quick to test.
 pub fn open_page(address: Str = "/") -> BrowserTab {
   tab = open_tab(address)
   tab.set_frame_rate(5)
+  tab
+}
+
+// A touch screen has larger text and controls.
+pub fn open_sized(width: Int, is_touch: Bool) -> BrowserTab {
+  tab = open_blank_tab()
+  if is_touch { tab.add_touch_screen() }
+  tab.visit("/")
+  tab.set_frame_rate(5)
+  tab.resize(width, 740)
   tab
 }
 

@@ -12,6 +12,13 @@
 
 @media (max-width: 36rem) {
   .controls { grid-template-columns: 1fr 1fr; column-gap: 1rem; }
-  .dial .input { width: 7rem; }
+  .dial .input { gap: 0.25rem; width: 7rem; padding-inline: 0.35rem; }
+  .dial .input input { padding-inline: 0; }
   .throw { grid-column: 1 / -1; width: 100%; height: 2.75rem; }
+}
+
+/* The aim's label and unit are shorter, so it gives the speed some of its half. */
+@media (max-width: 24rem) {
+  .controls { grid-template-columns: auto auto; column-gap: 0.6rem; }
+  .dial:first-child .input { width: 5.75rem; }
 }

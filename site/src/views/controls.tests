@@ -130,7 +130,7 @@ test "the advice goes when the text is corrected, or a replay sets the very same
 
 test "the advice is beside its field, and moves nothing from under the press that brings it up" {
   tab = open_page()
-  width = each(360, 390, 1280)
+  width = each(320, 360, 390, 1280)
   tab.resize(width, 800)
   parts = css("canvas, input, button")
   before = tab.bounding_boxes(parts)

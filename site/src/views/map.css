@@ -49,4 +49,8 @@ canvas.over-dot { cursor: pointer; }
 .legend { display: grid; grid-template-columns: repeat(3, 1fr); gap: 0.15rem 0.4rem; margin: 0; padding: 0; white-space: nowrap; font-size: 0.9rem; list-style: none; }
 .legend li { display: flex; gap: 0.35rem; align-items: center; margin: 0; font-variant-numeric: tabular-nums; }
 
-@media (max-width: 26rem) { .legend { font-size: 0.8rem; } }
+@media (max-width: 26rem) {
+  .legend { grid-template-columns: 1fr 1fr; font-size: 0.8rem; }
+  .heading > :global(*) { flex: none; }
+  #throw-count { flex: 1; font-size: 0.8rem; line-height: 1.1; }
+}

@@ -13,7 +13,9 @@
 .playback input { width: 8rem; }
 .playback button { white-space: nowrap; }
 
+/* Only Aim again fits beside a phone's clock, so the rest have a strip of their own below the sky. */
 @media (max-width: 36rem) {
-  .playback input { display: none; }
-  .playback { gap: 0; }
+  .playback { position: static; gap: 0; height: var(--playback-strip); padding: 0 0.2rem; border-radius: 0; }
+  .playback input { flex: 1; min-width: 0; }
+  .again { position: absolute; top: 0.6rem; right: 0.6rem; }
 }

@@ -46,6 +46,6 @@ pub view Playback(length: F64) {
     >
       <Icon name={icons.skip_forward}/>
     </button>
-    <button class="small" on.click={game.aim_again()}>"Aim again"</button>
+    <button class="small again" on.click={game.aim_again()}>"Aim again"</button>
   </div>
 }

@@ -1,5 +1,7 @@
 .stage {
   position: relative;
+  display: grid;
+  align-content: end;
   min-height: 20rem;
   overflow: hidden;
   border: 1px solid var(--line);
@@ -10,7 +12,7 @@
     #05060f;
 }
 
-canvas { position: absolute; inset: 0; width: 100%; height: 100%; }
+canvas { position: absolute; inset: 0; width: 100%; height: calc(100% - var(--playback-strip)); }
 canvas.aiming { cursor: crosshair; touch-action: none; }
 
 .clock, .caption { position: absolute; pointer-events: none; }
@@ -31,5 +33,8 @@ canvas.aiming { cursor: crosshair; touch-action: none; }
 
 @media (max-width: 36rem) {
   .clock { left: 0.7rem; width: 7.6rem; font-size: 0.88rem; white-space: nowrap; }
-  .verdict h2 { font-size: 1.25rem; }
+  .caption { padding: 0.4rem 0.4rem 0.5rem; }
+  .stage:has(.clock) .caption { bottom: var(--playback-strip); }
+  .verdict h2 { font-size: min(1.25rem, 5vw); }
+  .verdict p { font-size: min(1rem, 3.75vw); }
 }
