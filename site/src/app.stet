@@ -15,6 +15,8 @@ import ./views/couples { CoupleTabs }
 import ./views/goals { Goals }
 import ./views/help { Help }
 import ./views/map { AimMap }
+import ./views/nudges { Nudges }
+import ./views/pinned { Pinned }
 import ./views/stage { Stage }
 import ./views/throws { Throws }
 import ./sling
@@ -56,10 +58,12 @@ view Page() {
       <tabs.Panel id="couples" class="ballroom">
         <section class="floor" aria-label="The encounter">
           <Stage/>
+          <Nudges/>
           <Controls/>
         </section>
         <aside class="side">
           <AimMap/>
+          <Pinned/>
           <Throws/>
         </aside>
         <Goals/>

@@ -1,6 +1,7 @@
 // The two ways that dots leave a map. Each asks first, and touches only the couple that's on show.
 import widgets/dialog
 import ./game
+import ./ghost
 import ./logbook
 import ./surveyor
 
@@ -33,4 +34,5 @@ fn erase(question: Str, detail: Str, keeps_own: Bool = true) {
   surveyor.survey.stop()
   game.aim_again()
   logbook.erase(couple, keeps_own)
+  ghost.unpin_if_cleared(couple)
 }

@@ -82,6 +82,20 @@ pub fn map_color(tab: BrowserTab, pixel: (F64, F64)) -> Text {
 
 pub fn throw_count(tab: BrowserTab) -> Text { tab.texts(css("#throw-count")).join("") }
 
+pub fn ghost_line(tab: BrowserTab) -> Text { tab.texts(css(".pinned p")).join("") }
+
+pub const no_ghost = "No ghost. Pin a dance at its verdict."
+
+pub fn throw_and_pin(tab: BrowserTab, degrees: Str, speed: Str) {
+  throw_and_skip(tab, degrees, speed)
+  tab.click("Pin as ghost")
+}
+
+pub fn clear(tab: BrowserTab, button: Str) {
+  tab.click(button)
+  tab.click("Clear")
+}
+
 pub const correction_notice = "A saved dot had an outdated ending, and has been corrected."
 
 pub fn choose_couple(tab: BrowserTab, title: Str) { tab.click(css("[role=tab]", showing: title)) }

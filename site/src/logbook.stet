@@ -6,7 +6,8 @@ import ./rules/aim { Aim }
 import ./rules/couple { Couple }
 import ./rules/dots { Dot, Thrower, Volley, copies, dots_of }
 import ./rules/encounter { Ending }
-import ./rules/shelf { dot_under, is_erased, next_volley, own_volleys, times_told, told_volleys }
+import ./rules/shelf
+import ./rules/shelf { dot_under, has_dot_at, is_saved, is_erased, next_volley, own_volleys, times_told, told_volleys }
 
 live saved = storage.records<Volley>("volleys-1")
 
@@ -37,6 +38,15 @@ pub fn own_dots(couple: Couple) -> List<Dot> {
   }
 
   dots_of(own_volleys(@told), couple)
+}
+
+pub fn dot_at(couple: Couple, aim: Aim) -> Dot? {
+  claim match result {
+    some(dot) => dot.couple == couple and dot.aim == aim and is_saved(dot, @saved.all)
+    none => not has_dot_at(@saved.all, couple, aim)
+  }
+
+  shelf.dot_at(@saved.all, couple, aim)
 }
 
 pub fn add_throw(dot: Dot) {

@@ -1,5 +1,6 @@
 // The saved volleys, each under its own key: which dots they show, and what adding and erasing do
 // to those. logbook.stet does the saving. No claim here depends on storage's order of keys.
+import ./aim { Aim }
 import ./couple { Couple }
 import ./dots { Dot, Thrower, Volley, copies }
 
@@ -49,6 +50,34 @@ pub fn own_volleys(volleys: [Volley]) -> List<Volley> {
 }
 
 pub fn dot_under(shelf: Shelf, key: Text?) -> Dot? { (try shelf.get(try key)).dots.first() }
+
+// A dot that's saved at this aim on this couple's map, whoever threw it.
+pub fn dot_at(shelf: Shelf, couple: Couple, aim: Aim) -> Dot? {
+  claim match result {
+    some(dot) => dot.couple == couple and dot.aim == aim and is_saved(dot, shelf)
+    none => not has_dot_at(shelf, couple, aim)
+  }
+
+  for _, volley in shelf {
+    for dot in volley.dots {
+      if dot.couple == couple and dot.aim == aim { return dot }
+    }
+  }
+
+  none
+}
+
+pub spec fn is_saved(dot: Dot, shelf: Shelf) -> Bool {
+  any _, volley in shelf {
+    any other in volley.dots { identical(other, dot) }
+  }
+}
+
+pub spec fn has_dot_at(shelf: Shelf, couple: Couple, aim: Aim) -> Bool {
+  any _, volley in shelf {
+    any dot in volley.dots { dot.couple == couple and dot.aim == aim }
+  }
+}
 
 // The shelf may lack volleys that haven't been read back yet, so the number goes by the clock too.
 pub fn next_volley(shelf: Shelf, thrower: Thrower, take dots: List<Dot>, now: Moment) -> Volley {

@@ -2,6 +2,7 @@
 import browser
 import extra/zoomable/buttons
 import ../game
+import ../ghost
 import ../logbook
 import ../mapping
 import ../paint/dots { paint_dots }
@@ -98,6 +99,7 @@ view Overlay() {
     </p>
   }
   <Marker kind="crosshair" aim={game.aim}/>
+  if ghost.dot is some(dot) { <Marker kind="ghost-mark" aim={dot.aim}/> }
   if logbook.dot_in_flight is some(dot) { <Marker kind="in-flight" aim={dot.aim}/> }
   if mapping.hovered_dot is some(dot) {
     <Marker kind="hovered" aim={dot.aim}/>

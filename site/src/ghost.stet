@@ -1,0 +1,52 @@
+// Each couple's ghost, which is a dot whose dance is shown beside that couple's other films.
+import storage
+import ./game
+import ./logbook
+import ./rules/aim { Aim }
+import ./rules/couple { Couple }
+import ./rules/dots { Dot }
+
+// A ghost's aim is kept under its couple's name, so a couple can't have two.
+live pins = storage.records<Aim>("ghosts-1")
+
+pub live dot = ghost_of(game.couple)
+
+// Another tab may have erased the dot of the film that's on show.
+pub live can_pin = game.has_verdict and logbook.dot_at(game.couple, game.aim) is not none
+
+fn ghost_of(couple: Couple) -> Dot? {
+  // It's the dot at the aim that was pinned, on that couple's own map.
+  claim identical(result, match @pins.all.get(couple.name) {
+    some(aim) => logbook.dot_at(couple, aim)
+    none => none
+  })
+
+  logbook.dot_at(couple, try @pins.all.get(couple.name))
+}
+
+pub fn pin() {
+  claim save_pin called == old @can_pin
+  claim before save_pin(couple, aim) { couple == old game.couple and aim == old game.aim }
+
+  if @can_pin { save_pin(game.couple, game.aim) }
+}
+
+pub fn unpin() {
+  claim forget_pin.calls.size == 1
+  claim before forget_pin(couple) { couple == old game.couple }
+
+  forget_pin(game.couple)
+}
+
+// A pin that outlasted its dot would bring the ghost back with the next throw at that aim.
+pub action unpin_if_cleared(couple: Couple) {
+  queue if running
+
+  await logbook.wait_until_loaded()
+  await until not @pins.is_loading
+  if ghost_of(couple) is none { forget_pin(couple) }
+}
+
+// A claim can't name storage's own calls, so they go through here.
+fn save_pin(couple: Couple, aim: Aim) { @pins.set(couple.name, aim) }
+fn forget_pin(couple: Couple) { @pins.remove(couple.name) }

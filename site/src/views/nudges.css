@@ -1,0 +1,1 @@
+.nudges { display: flex; flex-wrap: wrap; gap: 0.4rem; align-items: center; }
