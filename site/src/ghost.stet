@@ -5,11 +5,13 @@ import ./logbook
 import ./rules/aim { Aim }
 import ./rules/couple { Couple }
 import ./rules/dots { Dot }
+import ./rules/film { Film }
 
 // A ghost's aim is kept under its couple's name, so a couple can't have two.
 live pins = storage.records<Aim>("ghosts-1")
 
 pub live dot = ghost_of(game.couple)
+pub live film = @dot.map(pinned => Frozen.of(Film(pinned.replay())))
 
 // Another tab may have erased the dot of the film that's on show.
 pub live can_pin = game.has_verdict and logbook.dot_at(game.couple, game.aim) is not none

@@ -16,9 +16,7 @@ pub fn tint(star: Star, opacity: F64) -> Text { "rgb({channels(star)} / {opacity
 
 pub fn paint_star(pen: Pen, camera: Camera, star: Star, mass: F64, position: Vector) {
   center = camera.pixel_of(position)
-
-  // Stars shrink a little as the camera pulls back, so that a distant pair is still two stars.
-  radius = mass.sqrt() * (2.2 * camera.pixels_per_au.sqrt()).clamp(3.5, 7.5)
+  radius = radius_of(mass, camera)
   paint_glow(pen, star, center, radius * 7.0)
   pen.fill_style = tint(star, 1.0)
   circle(pen, center, radius)
@@ -26,6 +24,19 @@ pub fn paint_star(pen: Pen, camera: Camera, star: Star, mass: F64, position: Vec
   pen.fill_style = "rgb(255 255 255 / 0.85)"
   circle(pen, center, radius * 0.5)
   pen.fill()
+}
+
+// It's wider than a star, so that it shows as a ring round one that it's keeping step with.
+pub fn paint_hollow_star(pen: Pen, camera: Camera, star: Star, mass: F64, position: Vector) {
+  pen.line_width = 1.5
+  pen.stroke_style = tint(star, 0.9)
+  circle(pen, camera.pixel_of(position), radius_of(mass, camera) + 4.0)
+  pen.stroke()
+}
+
+// Stars shrink a little as the camera pulls back, so that a distant pair is still two stars.
+fn radius_of(mass: F64, camera: Camera) -> F64 {
+  mass.sqrt() * (2.2 * camera.pixels_per_au.sqrt()).clamp(3.5, 7.5)
 }
 
 fn paint_glow(pen: Pen, star: Star, center: Vector, radius: F64) {

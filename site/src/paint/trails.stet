@@ -5,13 +5,13 @@ import ../rules/film { Film, Frame }
 import ../rules/sky { Star }
 import ../rules/vector { Vector }
 import ./pen { Pen, line }
-import ./stars { paint_backdrop, paint_star, tint }
+import ./stars { paint_backdrop, paint_hollow_star, paint_star, tint }
 
 // The glow is drawn in this many layers, each of which starts this many frames after the last.
 const glow_layers = 9
 const frames_per_layer = 14
 
-pub fn paint_film(pen: Pen, size: Vector, film: Film, seconds: F64) {
+pub fn paint_film(pen: Pen, size: Vector, film: Film, seconds: F64, ghost: Frozen<Film>?) {
   camera = Camera.showing(film.region_at(seconds), size.x, size.y)
   frames = film.frames[..film.index_at(seconds) + 1]
   paint_backdrop(pen, camera)
@@ -29,13 +29,33 @@ pub fn paint_film(pen: Pen, size: Vector, film: Film, seconds: F64) {
   for star in Star.all {
     paint_star(pen, camera, star, sky.body(star).mass, film.position_at(seconds, star))
   }
+
+  // It goes on top, where no glow can wash its colors out.
+  if ghost is some(other) { paint_ghost(pen, camera, other, film.exact_year_at(seconds)) }
+}
+
+// A ghost's stars go at their own verdict, and its trails stay as they were then.
+fn paint_ghost(pen: Pen, camera: Camera, ghost: Film, year: F64) {
+  reached = min(year, ghost.verdict_year)
+  frames = ghost.frames[..ghost.index_in(reached) + 1]
+  for star in Star.all {
+    now = ghost.position_in(reached, star)
+    paint_hairline(pen, path(camera, frames, now, star), tint(star, 0.35))
+    if year < ghost.verdict_year {
+      paint_hollow_star(pen, camera, star, frames[0].sky.body(star).mass, now)
+    }
+  }
+}
+
+// A line of one pixel is many times quicker to draw than a wider one, and a trail can be long.
+fn paint_hairline(pen: Pen, points: [Vector], color: Str) {
+  pen.line_width = 1.0 / min(window.device_pixel_ratio, 2.0)
+  pen.stroke_style = color
+  line(pen, points)
 }
 
 fn paint_trail(pen: Pen, camera: Camera, frames: [Frame], now: Vector, star: Star) {
-  // A line of one pixel is many times quicker to draw than a wider one, and this one can be long.
-  pen.line_width = 1.0 / min(window.device_pixel_ratio, 2.0)
-  pen.stroke_style = tint(star, 0.6)
-  line(pen, path(camera, frames, now, star))
+  paint_hairline(pen, path(camera, frames, now, star), tint(star, 0.6))
 
   for layer in 1..=glow_layers {
     recent = path(camera, frames[max(0, frames.size - layer * frames_per_layer)..], now, star)

@@ -1,7 +1,7 @@
 // An encounter as it's shown. The whole of it is worked out first, so the frame rate, pauses and
 // rewinding can't change what happens.
 import ./camera { Region, aiming_region }
-import ./encounter { Encounter, Ending }
+import ./encounter { Encounter, Ending, clock_years }
 import ./motion { step }
 import ./sky { Sky, Star }
 import ./vector { Vector }
@@ -13,6 +13,7 @@ pub type Film {
   pub readonly frames: List<Frame>,
   pub readonly ending: Ending,
   pub readonly verdict_seconds: F64,  // After this the stars fly on a little, to say goodbye.
+  pub readonly verdict_year: F64,  // Unlike the ending's years, it isn't rounded.
   shots: List<Region> = [],  // What the camera looks at, for each `shot_seconds` of the film.
   whole_dance: Region = aiming_region,
 }
@@ -35,6 +36,7 @@ pub fn Film.new(encounter: Encounter) -> Film {
   })
 
   claim identical(result.ending, encounter.ending())
+  claim identical(result.verdict_year, min(encounter.last.years, 3000.0))
 
   // An undecided film stops there. In any other, the stars fly on under the same gravity.
   claim (result.frames.size == verdict + 1) == (encounter.outcome is :undecided)
@@ -48,7 +50,8 @@ pub fn Film.new(encounter: Encounter) -> Film {
   verdict_seconds = frames[frames.size - 1].seconds
   if encounter.outcome is not :undecided { add_goodbye(edit frames, encounter.last) }
 
-  var film = Film { frames, ending: encounter.ending(), verdict_seconds }
+  verdict_year = min(encounter.last.years, clock_years)
+  var film = Film { frames, ending: encounter.ending(), verdict_seconds, verdict_year }
   shot_count = (film.seconds() / shot_seconds).to_int_clamped(low: 0) + 3
   film.shots = List.filled_by(shot_count, i => {
     film.region_between(F64(i - 2) * shot_seconds, F64(i + 1) * shot_seconds)
@@ -138,11 +141,33 @@ pub fn Film.position_at(self, seconds: F64, star: Star) -> Vector {
   before.body(star).position.toward(after.body(star).position, fraction)
 }
 
-// What the clock reads. It stops at the verdict.
-pub fn Film.years_at(self, seconds: F64) -> Int {
+// The year on the clock, with its fraction. It stops at the verdict.
+pub fn Film.exact_year_at(self, seconds: F64) -> F64 {
   (before, after, fraction) = @steps_around(seconds)
-  years = before.years + (after.years - before.years) * fraction
-  min(years.round().to_int_clamped(), @ending.years)
+  min(before.years + (after.years - before.years) * fraction, @verdict_year)
+}
+
+// What the clock reads.
+pub fn Film.years_at(self, seconds: F64) -> Int { @exact_year_at(seconds).round().to_int_clamped() }
+
+// The position of the latest frame that has been reached by this year. Each film has its own pace,
+// so two are matched by the year.
+pub fn Film.index_in(self, year: F64) -> Int {
+  claim result == 0 or @frames[result].sky.years <= year
+  claim if @frames.get(result + 1) is some(next) and @frames[0].sky.years <= year {
+    not (next.sky.years <= year)
+  }
+
+  max(0, @frames.partition_point(frame => frame.sky.years <= year) - 1)
+}
+
+// Where a star is drawn when this film's clock comes to this year.
+pub fn Film.position_in(self, year: F64, star: Star) -> Vector {
+  index = @index_in(year)
+  before = @frames[index].sky
+  after = @frames.get(index + 1)?.sky else return before.body(star).position
+  fraction = (year - before.years) / (after.years - before.years)
+  before.body(star).position.toward(after.body(star).position, fraction)
 }
 
 fn Film.region_between(self, from: F64, to: F64) -> Region {

@@ -51,3 +51,23 @@ test "each step is on show at its own moment, and between two steps the stars ar
     }
   }
 }
+
+test "a star's place in a year is where its film draws it as the clock comes to that year" (
+  couple: Couple,
+  aim: Aim,
+) {
+  set_time_limit(120s)
+  film = Film(Encounter(couple, aim))
+  expect film.exact_year_at(0.0) == 0.0
+  for seconds in [film.verdict_seconds, film.seconds()] {
+    expect film.exact_year_at(seconds) == film.verdict_year
+  }
+
+  for i in 0..200 {
+    seconds = film.verdict_seconds * F64(i) / 200.0
+    year = film.exact_year_at(seconds)
+    for star in Star.all {
+      expect (film.position_in(year, star) - film.position_at(seconds, star)).length() < 1e-6
+    }
+  }
+}

@@ -1,6 +1,7 @@
 // The sky, with the clock and the verdict over it.
 import browser
 import ../game
+import ../ghost
 import ../paint/aiming { paint_aiming }
 import ../paint/pen { fresh_pen, size_of }
 import ../paint/trails { paint_film }
@@ -18,13 +19,13 @@ fn watch_size(canvas: HTMLCanvasElement) {
 }
 
 task paint {
-  restart on @size, game.couple, game.aim, game.seconds, game.film is none
+  restart on @size, game.couple, game.aim, game.seconds, game.film is none, ghost.dot
 
   await next_draw()
   pixels = @size else return
   pen = fresh_pen(document.element("canvas#sky"), pixels) else return
   match game.film {
-    some(film) => paint_film(pen, pixels, film, game.seconds)
+    some(film) => paint_film(pen, pixels, film, game.seconds, ghost.film)
     none => paint_aiming(pen, pixels, game.couple, game.aim)
   }
 }

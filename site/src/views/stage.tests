@@ -1,5 +1,5 @@
-import test_tabs { BrowserTab, TestColor }
-import ../helpers { open_page, throw_and_skip }
+import test_tabs { BrowserTab, TestColor, open_tab, role, wait }
+import ../helpers { open_page, throw_and_pin, throw_and_skip, type_aim, verdict }
 import ../rules/aim { Aim }
 import ../rules/camera { Camera }
 import ../rules/encounter { Encounter }
@@ -54,4 +54,117 @@ test "each star's trail follows its own path in its own color, and none is drawn
   tab.type("Place in the encounter", "0")
   at_start = Camera.showing(film.region_at(0.0), box.width, box.height)
   expect star_for(color_near(tab, at_start.pixel_of(film.frames[30].sky.blue.position))) is none
+}
+
+fn twins_film(angle: Int, speed: Int) -> Film { Film(Encounter(:twins, Aim { angle, speed })) }
+
+// Slides to the first place in this year or after it. Returns the film's time there.
+fn slide_to(year: F64, tab: BrowserTab, film: Film) -> F64 {
+  for place in 0..=1000 {
+    seconds = F64(place) / 1000.0 * film.seconds()
+    if film.exact_year_at(seconds) < year { continue }
+    tab.type("Place in the encounter", "{place}")
+    return seconds
+  }
+
+  panic("the film ends sooner")
+}
+
+fn camera_at(seconds: F64, tab: BrowserTab, film: Film) -> Camera {
+  box = tab.bounding_box(helpers.sky)
+  Camera.showing(film.region_at(seconds), box.width, box.height)
+}
+
+// Whether there's a bright ring of this star's color round a point, and nothing as bright at it.
+fn has_ring(tab: BrowserTab, camera: Camera, point: Vector, star: Star) -> Bool {
+  center = camera.pixel_of(point)
+  radius = (2.2 * camera.pixels_per_au.sqrt()).clamp(3.5, 7.5) + 4.0
+  rim = [45.0, 135.0, 225.0, 315.0].map(
+    degrees => color_near(tab, center + Vector.at_degrees(degrees) * radius)
+  )
+  rim.all(color => color.a > 170 and star_for(color) == star) and color_near(tab, center).a < 170
+}
+
+// Where a film drew a star in a year. It's found by the film's own time, as a viewer would.
+fn drawn_in(year: F64, film: Film, star: Star) -> Vector {
+  var early = 0.0, late = film.verdict_seconds
+  for _ in 0..40 {
+    middle = (early + late) / 2.0
+    if film.exact_year_at(middle) < year { early = middle } else { late = middle }
+  }
+
+  film.position_at(late, star)
+}
+
+test "a ghost's hollow stars are where its film had them in that year, and go at its verdict" {
+  set_time_limit(120s)
+  (first, film) = (twins_film(-4000, 7000), twins_film(-14_000, 2500))
+  tab = open_page()
+  throw_and_pin(tab, "-4", "7")
+  type_aim(tab, "-14", "2.5")
+  tab.click("Throw")
+  tab.click("Pause")
+  for year in [20.0, 100.0, 20.0] {
+    seconds = slide_to(year, tab, film)
+    camera = camera_at(seconds, tab, film)
+    for star in Star.all {
+      point = drawn_in(film.exact_year_at(seconds), first, star)
+      expect has_ring(tab, camera, point, star) == (year == 20.0)
+    }
+  }
+
+  // The trails stay, fainter than the film's own and no further than the verdict, until Unpin.
+  camera = camera_at(slide_to(100.0, tab, film), tab, film)
+  (on_trail, beyond) = (
+    camera.pixel_of(drawn_in(32.0, first, :gold)),
+    camera.pixel_of(first.position_at(first.seconds(), :gold)),
+  )
+  color = color_near(tab, on_trail)
+  expect 40 < color.a < 100 and star_for(TestColor { ..color, a: 255 }) == :gold
+  expect color_near(tab, beyond).a < 40
+  tab.click("Unpin")
+  expect color_near(tab, on_trail).a < 40
+}
+
+test "a ghost that outlasts the film stops with the clock" {
+  (longer, film) = (twins_film(-14_000, 2500), twins_film(-4000, 7000))
+  tab = open_page()
+  throw_and_pin(tab, "-14", "2.5")
+  throw_and_skip(tab, "-4", "7")
+  camera = camera_at(film.seconds(), tab, film)
+  for star in Star.all {
+    expect has_ring(tab, camera, drawn_in(film.verdict_year, longer, star), star)
+  }
+}
+
+test "a film keeps its pace and its camera with a ghost, and pinning or unpinning doesn't move it" {
+  set_time_limit(120s)
+  film = twins_film(-4000, 7000)
+  (plain, haunted) = (open_page(), open_tab("/", browser: "other"))
+  haunted.set_frame_rate(5)
+  throw_and_pin(haunted, "-14", "2.5")
+  wait(1s)
+  for tab in [plain, haunted] { type_aim(tab, "-4", "7") }
+  for tab in [plain, haunted] { tab.click("Throw") }
+  for _ in 0..16 {
+    wait(500ms)
+    expect moment(haunted) == moment(plain)
+  }
+
+  expect verdict(haunted) != []
+  for tab in [plain, haunted] { tab.type("Place in the encounter", "900") }
+  seconds = 0.9 * film.seconds()
+  for button in ["Pin as ghost", "Unpin"] {
+    haunted.click(button)
+    expect moment(haunted) == moment(plain)
+    expect haunted.bounding_box(helpers.sky) == plain.bounding_box(helpers.sky)
+    for star in Star.all {
+      pixel = camera_at(seconds, plain, film).pixel_of(film.position_at(seconds, star))
+      expect haunted.color_at(helpers.sky, pixel.x, pixel.y).a == 255
+    }
+  }
+}
+
+fn moment(tab: BrowserTab) -> (List<Text>, Text, List<Text>) {
+  (tab.texts(role(:timer)), tab.value("Place in the encounter"), verdict(tab))
 }
