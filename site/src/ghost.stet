@@ -5,6 +5,7 @@ import ./logbook
 import ./rules/aim { Aim }
 import ./rules/couple { Couple }
 import ./rules/dots { Dot }
+import ./rules/duet { Duet }
 import ./rules/film { Film }
 
 // A ghost's aim is kept under its couple's name, so a couple can't have two.
@@ -12,6 +13,9 @@ live pins = storage.records<Aim>("ghosts-1")
 
 pub live dot = ghost_of(game.couple)
 pub live film = @dot.map(pinned => Frozen.of(Film(pinned.replay())))
+
+live duet = duet_on_stage()
+pub live standing = @duet.map(both => both.standing_at(game.seconds))
 
 // Another tab may have erased the dot of the film that's on show.
 pub live can_pin = game.has_verdict and logbook.dot_at(game.couple, game.aim) is not none
@@ -25,6 +29,8 @@ fn ghost_of(couple: Couple) -> Dot? {
 
   logbook.dot_at(couple, try @pins.all.get(couple.name))
 }
+
+fn duet_on_stage() -> Duet? { Duet(try game.film, try @film) }
 
 pub fn pin() {
   claim save_pin called == old @can_pin

@@ -1,8 +1,8 @@
 import json
-import test_tabs { BrowserTab, css, role, wait }
+import test_tabs { BrowserTab, css, wait }
 import ./helpers {
-  choose_couple, clear, click_map, ghost_line, map, no_ghost, on_map, open_page, shown_aim, sky,
-  survey_briefly, throw_and_pin, throw_and_skip, throw_count, type_aim,
+  choose_couple, clear, click_map, ghost_line, map, no_ghost, on_map, open_page, shown_aim,
+  standing, survey_briefly, throw_and_pin, throw_and_skip, throw_count, type_aim, verdict,
 }
 
 with test_tabs
@@ -49,6 +49,9 @@ test "each couple has its own ghost, which a reload keeps and starting over ends
   expect ghost_line(tab) == gold_ghost and throw_count(tab) == "1 throw"
   choose_couple(tab, "Odd couple")
   expect ghost_line(tab) == red_ghost and throw_count(tab) == "1 throw"
+  tab.click("Stole red -4.000° at 7.000 km/s")
+  tab.click("Skip to the end")
+  expect standing(tab) == "Still together in year 52"
   clear(tab, "Start over")
   expect ghost_line(tab) == no_ghost
   throw_and_skip(tab, "-4", "7")
@@ -118,4 +121,52 @@ test "a saved pin is no ghost if it can't be read, or has no dot on its own coup
 
   tab.store_file("ghosts-1/twins", aim.bytes)
   expect ghost_line(tab) == red_ghost
+}
+
+fn year_on_clock(tab: BrowserTab) -> Int {
+  tab.texts(css(".clock strong"))[0].to_int() else panic("a year under 1,000")
+}
+
+// Plays the film through. The parting is told just from when the clock reads its year.
+fn expect_parting_in(year: Int, tab: BrowserTab) {
+  while verdict(tab) == [] {
+    expect standing(tab)
+      == if year_on_clock(tab) < year { "With the ghost" } else { "Parted in year {year}" }
+    expect not tab.has_text(css(".caption"), "Parted")
+    wait(200ms)
+  }
+
+  expect standing(tab) == "Parted in year {year}"
+  expect tab.has_text(css(".caption[role=status]"), "Parted in year {year}")
+}
+
+test "two dances part in the same year whichever is the ghost, and at either pace" {
+  set_time_limit(120s)
+  tab = open_page()
+  throw_and_pin(tab, "-4", "7")
+  expect standing(tab) == "Still together in year 33" and throw_count(tab) == "1 throw"
+  type_aim(tab, "-14", "2.5")
+  expect standing(tab) == ""
+  tab.click("Throw")
+  tab.click("Four times as fast")
+  expect_parting_in(13, tab)
+  expect verdict(tab)[1] == "Red escapes after 280 years. You and gold share an orbit of 5.9 AU."
+
+  tab.click("Pin as ghost")
+  tab.click("Four times as fast")
+  tab.click("Stole red -4.000° at 7.000 km/s")
+  expect_parting_in(13, tab)
+  expect verdict(tab)[1] == "Gold escapes after 33 years. You and red share an orbit of 6.3 AU."
+
+  tab.click("Unpin")
+  expect standing(tab) == "" and not tab.has_text(css(".stage"), "Parted")
+  expect throw_count(tab) == "2 throws"
+}
+
+test "a ghost is in none of another couple's films" {
+  tab = open_page()
+  throw_and_pin(tab, "-4", "7")
+  choose_couple(tab, "Odd couple")
+  throw_and_skip(tab, "-4", "7")
+  expect standing(tab) == ""
 }

@@ -84,6 +84,8 @@ pub fn throw_count(tab: BrowserTab) -> Text { tab.texts(css("#throw-count")).joi
 
 pub fn ghost_line(tab: BrowserTab) -> Text { tab.texts(css(".pinned p")).join("") }
 
+pub fn standing(tab: BrowserTab) -> Text { tab.texts(css(".clock .standing")).join("") }
+
 pub const no_ghost = "No ghost. Pin a dance at its verdict."
 
 pub fn throw_and_pin(tab: BrowserTab, degrees: Str, speed: Str) {

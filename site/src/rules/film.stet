@@ -17,6 +17,7 @@ pub type Film {
   shots: List<Region> = [],  // What the camera looks at, for each `shot_seconds` of the film.
   whole_dance: Region = aiming_region,
 }
+  claim @frames.size > 0
 
 const steps_per_second = 40.0
 const shot_seconds = 0.6

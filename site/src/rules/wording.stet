@@ -1,5 +1,6 @@
 // How the page puts aims and endings into words.
 import ./aim { Aim }
+import ./duet { Standing }
 import ./encounter { Ending }
 import ./fate { Fate }
 import ./sky { Sky, Star }
@@ -35,6 +36,14 @@ pub fn story(ending: Ending) -> Text {
     :pair(:blue) => "You escape after {years}. Red and gold, who began at 10 AU, share {orbit}."
     :scattered => "After {years} all three are flying apart, and no two are bound."
     :undecided => "The clock ran out at {years}, and no ending was certain yet."
+  }
+}
+
+pub fn standing_text(standing: Standing) -> Text {
+  match standing {
+    :with_ghost => "With the ghost"
+    :parted(year) => "Parted in year {year.with_commas()}"
+    :still_together(year) => "Still together in year {year.with_commas()}"
   }
 }
 

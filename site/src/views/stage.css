@@ -16,10 +16,12 @@ canvas { position: absolute; inset: 0; width: 100%; height: calc(100% - var(--pl
 canvas.aiming { cursor: crosshair; touch-action: none; }
 
 .clock, .caption { position: absolute; pointer-events: none; }
-.clock { top: 0.9rem; left: 1rem; width: 10.5rem; color: var(--muted-foreground); font-variant-numeric: tabular-nums; }
+.clock { top: 0.6rem; left: 1rem; width: 10.5rem; color: var(--muted-foreground); font-variant-numeric: tabular-nums; }
 .clock strong { color: var(--foreground); }
 .track { height: 2px; margin-top: 0.3rem; background: var(--line); }
 .track div { height: 100%; background: var(--foreground); }
+.standing { padding-top: 0.2rem; font-size: 0.88rem; line-height: 1.2; white-space: nowrap; }
+.is-told { color: var(--foreground); }
 
 .caption { inset: auto 0 0; padding: 1.2rem 1rem 0.8rem; text-align: center; background: linear-gradient(transparent, #05060fcc); }
 .caption p { color: var(--muted-foreground); text-wrap: balance; }

@@ -8,7 +8,7 @@ import ../paint/trails { paint_film }
 import ../rules/encounter { Ending, clock_years }
 import ../rules/fate { fate_of }
 import ../rules/vector { Vector }
-import ../rules/wording { commentary, headline, story }
+import ../rules/wording { commentary, headline, standing_text, story }
 import ../sling
 import ./playback { Playback }
 
@@ -66,6 +66,9 @@ view YearClock(years: Int) {
       " of {clock_years.to_int_clamped().with_commas()}"
     </p>
     <div class="track"><div style.width="{F64(years) / clock_years * 100.0}%"></div></div>
+    if ghost.standing is some(standing) {
+      <p class="standing" class.is-told={standing is not :with_ghost}>{standing_text(standing)}</p>
+    }
   </div>
 }
 
@@ -76,5 +79,7 @@ view Verdict(ending: Ending) {
     <h2><span class="swatch" style.background-color={@fate.color}></span>{headline(@fate)}</h2>
     <p>{story(ending)}</p>
     for goal in game.goals_won_here { <span class="badge success">"Goal: {goal.title}"</span> }
+    // A screen reader isn't told of changes by the clock.
+    if ghost.standing is some(standing) { <span class="sr-only">{standing_text(standing)}</span> }
   </div>
 }
