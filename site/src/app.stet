@@ -6,8 +6,10 @@ import widgets/toasts
 import widgets/tooltips
 import ./erasing
 import ./game
+import ./ghost
 import ./keys
 import ./logbook
+import ./nudging
 import ./sharing
 import ./surveyor
 import ./views/controls { Controls }
@@ -36,8 +38,12 @@ claim never uses logbook.forget except [logbook.erase]
 claim never uses logbook.correct except [game.correct_dots]
 claim never uses game.correct_dots except [game.seek]
 
-// Only a drag on the sky throws without reading the fields.
-claim never uses game.throw except [game.throw_from_fields, sling.release]
+// A ghost comes only by pinning, and goes only by unpinning or clearing.
+claim never uses ghost.save_pin except [ghost.pin]
+claim never uses ghost.forget_pin except [ghost.unpin, ghost.unpin_if_cleared]
+
+// Only a drag on the sky, or a nudge, throws without reading the fields.
+claim never uses game.throw except [game.throw_from_fields, sling.release, nudging.nudge]
 
 task open_link { sharing.follow_link() }
 

@@ -31,6 +31,8 @@ pub live winners = Map.of(Goal.all, goal => (goal, goal.winner(@own_dots)))
 pub live goals_won_here = Goal.all.filter(goal => @winners[goal]?.aim == @aim)
 
 pub fn set_aim(new_aim: Aim) {
+  claim @scene.couple == old @scene.couple and @scene.aim == new_aim
+
   @fields = Fields()
   show(Scene.aiming(@couple, new_aim))
 }

@@ -36,6 +36,10 @@ pub fn pin() {
   claim save_pin called == old @can_pin
   claim before save_pin(couple, aim) { couple == old game.couple and aim == old game.aim }
 
+  // It doesn't move the film, or touch a dot.
+  claim game.show never called and game.seek never called and game.play_or_pause never called
+  claim logbook.save never called and logbook.forget never called
+
   if @can_pin { save_pin(game.couple, game.aim) }
 }
 
@@ -43,12 +47,21 @@ pub fn unpin() {
   claim forget_pin.calls.size == 1
   claim before forget_pin(couple) { couple == old game.couple }
 
+  // It doesn't move the film, or touch a dot.
+  claim game.show never called and game.seek never called and game.play_or_pause never called
+  claim logbook.save never called and logbook.forget never called
+
   forget_pin(game.couple)
 }
 
 // A pin that outlasted its dot would bring the ghost back with the next throw at that aim.
 pub action unpin_if_cleared(couple: Couple) {
   queue if running
+
+  // It goes by all that was saved, and drops that couple's pin just if it has no dot.
+  claim before ghost_of(_) { logbook.wait_until_loaded returned _ }
+  claim before forget_pin(dropped) { dropped == couple and ghost_of(couple) returned none }
+  claim after ghost_of(_) returned none { forget_pin called }
 
   await logbook.wait_until_loaded()
   await until not @pins.is_loading

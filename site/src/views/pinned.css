@@ -3,3 +3,6 @@
 p { display: flex; flex: 1; flex-wrap: wrap; column-gap: 0.6rem; align-items: baseline; line-height: 1.2; }
 strong { font-weight: 600; }
 small { color: var(--muted-foreground); font-variant-numeric: tabular-nums; }
+
+/* In one column, the map would put it out of sight of the dance. */
+@media (max-width: 60rem) { .pinned { order: -1; } }
