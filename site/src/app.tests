@@ -1,7 +1,7 @@
-import test_tabs { css, role, wait }
+import test_tabs { BrowserTab, css, role, wait }
 import ./helpers {
-  type_aim, map, open_page, open_sized, shown_aim, sky, survey_briefly, throw_and_skip, throw_count,
-  verdict,
+  type_aim, map, open_page, open_sized, shown_aim, sky, standing, survey_briefly, throw_and_skip,
+  throw_count, verdict,
 }
 
 with test_tabs
@@ -138,4 +138,47 @@ test "on a phone, choosing a throw far down the page brings the sky into view" {
 test "random use never breaks the page" {
   set_time_limit(180s)
   open_page().run_random_steps(40)
+}
+
+// What's on the stage and under it. Each has to be inside the page, and clear of all the others.
+const parts = css(
+  ".clock p, .verdict h2, .verdict p, .badge, .floor :is(button, input, select), .advice:not(:empty), .pinned > *"
+)
+
+fn expect_room_for_all(tab: BrowserTab, width: Int) {
+  expect not tab.overflows_horizontally(css("html"))
+  boxes = tab.bounding_boxes(parts)
+  expect boxes.size >= 20
+  for i, box in boxes {
+    expect 0.0 <= box.x and box.x + box.width <= F64(width)
+    expect boxes[..i].filter(other => box.overlaps(other)).map(other => (box, other)) == []
+  }
+}
+
+test "at any width, a nudge and its parting fit, the sky keeps its size, and the slider goes back" {
+  set_time_limit(180s)
+  (width, is_touch) = each((320, false), (320, true), (390, true), (1280, false))
+  tab = open_sized(width, is_touch)
+  size = tab.bounding_box(sky)
+  throw_and_skip(tab, "18.5", "2.4")
+  for button in ["Pin as ghost", "Aim up", "Skip to the end"] {
+    tab.click(button)
+    wait(600ms)
+    expect_room_for_all(tab, width)
+    expect (tab.bounding_box(sky).width, tab.bounding_box(sky).height) == (size.width, size.height)
+  }
+
+  expect standing(tab) == "Parted in year 291"
+  if is_touch { tab.tap("Place in the encounter") } else { tab.click("Place in the encounter") }
+  expect standing(tab) == "With the ghost"
+  type_aim(tab, "x", "y")
+  expect_room_for_all(tab, width)
+}
+
+test "the help explains ghosts, nudges and parting" {
+  tab = open_page()
+  tab.click("How it works")
+  for words in ["Pin as ghost", "Aim up, Aim down, Faster and Slower", "over 5 AU from its ghost"] {
+    expect tab.has_text(role(:dialog), words)
+  }
 }

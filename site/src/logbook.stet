@@ -7,7 +7,9 @@ import ./rules/couple { Couple }
 import ./rules/dots { Dot, Thrower, Volley, copies, dots_of }
 import ./rules/encounter { Ending }
 import ./rules/shelf
-import ./rules/shelf { dot_under, has_dot_at, is_saved, is_erased, next_volley, own_volleys, times_told, told_volleys }
+import ./rules/shelf {
+  dot_under, has_dot_at, is_saved, is_erased, next_volley, own_volleys, times_told, told_volleys,
+}
 
 live saved = storage.records<Volley>("volleys-1")
 

@@ -2,18 +2,18 @@
 import ./aim { Aim, Angle, Speed }
 
 pub table Nudge | label: Str | angle: Int | speed: Int {
-  up     | "Aim up"   | 1  | 0
-  down   | "Aim down" | -1 | 0
-  faster | "Faster"   | 0  | 1
-  slower | "Slower"   | 0  | -1
+  up            | "Aim up"   | 1          | 0
+  down          | "Aim down" | -1         | 0
+  faster        | "Faster"   | 0          | 1
+  slower        | "Slower"   | 0          | -1
 }
 
 // In degrees or km/s.
 pub table Step | label: Str | thousandths: Int {
-  thousandth | "0.001" | 1
-  hundredth  | "0.01"  | 10
-  tenth      | "0.1"   | 100
-  whole      | "1"     | 1000
+  thousandth   | "0.001"    | 1
+  hundredth    | "0.01"     | 10
+  tenth        | "0.1"      | 100
+  whole        | "1"        | 1000
 }
 
 // It's none if the step would pass a limit.

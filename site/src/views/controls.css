@@ -21,4 +21,6 @@
 @media (max-width: 24rem) {
   .controls { grid-template-columns: auto auto; column-gap: 0.6rem; }
   .dial:first-child .input { width: 5.75rem; }
+  .advice:not(:empty) { padding: 0 0.2rem; font-size: 0.7rem; white-space: nowrap; }
+  .dial:first-child .advice { right: auto; left: 0; }
 }

@@ -41,6 +41,17 @@ view Explanation() {
     "the speckled parts, a thousandth of a degree changes everything. Only the throws that you make "
     "yourself count toward goals."
   </p>
+  <h3>"Ghosts and nudges"</h3>
+  <p>
+    "Once a dance has its verdict, Pin as ghost keeps it beside every dance of that couple. Its stars "
+    "are hollow, and are where they were in the same year, until their own verdict. A diamond marks "
+    "its dot on the map, and it stays until you unpin it, pin another or clear that dot."
+  </p>
+  <p>
+    "Aim up, Aim down, Faster and Slower pin the dance on show, and throw one step from its aim, in "
+    "degrees or km/s. Two dances part in the first whole year that some star is over 5 AU from its "
+    "ghost. You're told by the clock, and can slide back to watch it happen."
+  </p>
   <h3>"Small print"</h3>
   <p>
     "An AU is the distance from the Earth to the Sun, and an orbit's size is its semi-major axis. "

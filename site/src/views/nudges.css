@@ -1,4 +1,5 @@
-.nudges { display: flex; flex-wrap: wrap; gap: 0.4rem; align-items: center; }
+/* The margin is room for a field's advice. */
+.nudges { display: flex; flex-wrap: wrap; gap: 0.4rem; align-items: center; margin-bottom: 0.7rem; }
 label { display: flex; gap: 0.4rem; align-items: center; margin: 0 0 0 auto; font-weight: normal; }
 select { width: auto; background-color: var(--panel); }
 .ways { display: flex; gap: 0.3rem; }

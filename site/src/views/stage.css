@@ -17,6 +17,7 @@ canvas.aiming { cursor: crosshair; touch-action: none; }
 
 .clock, .caption { position: absolute; pointer-events: none; }
 .clock { top: 0.6rem; left: 1rem; width: 10.5rem; color: var(--muted-foreground); font-variant-numeric: tabular-nums; }
+.clock p { text-shadow: 0 0 2px #05060f, 0 0 4px #05060f, 0 0 6px #05060f; }
 .clock strong { color: var(--foreground); }
 .track { height: 2px; margin-top: 0.3rem; background: var(--line); }
 .track div { height: 100%; background: var(--foreground); }
