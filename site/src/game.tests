@@ -1,8 +1,8 @@
 import random
 import test_tabs { BrowserTab, css, role, wait }
 import ./helpers {
-  choose_couple, click_map, listed_throws, map, on_map, open_page, shown_aim, survey_briefly,
-  throw_count, type_aim, verdict,
+  choose_couple, click_map, ghost_line, listed_throws, map, no_ghost, on_map, open_page, shown_aim,
+  survey_briefly, throw_count, type_aim, verdict,
 }
 import ./rules/fate { fate_of }
 import ./rules/wording { aim_text, story }
@@ -19,9 +19,13 @@ type Move =
   | clear_surveys
   | start_over
   | reload
+  | pin
+  | unpin
+  | nudge
 
 // Throws come up most, so that the other moves have something to act on.
-const moves: List<Move> = Move.all + [Move.throw, :throw, :throw, :replay, :choose_on_map]
+const moves: List<Move> =
+  Move.all + [Move.throw, :throw, :throw, :replay, :choose_on_map, :pin, :nudge]
 
 // With so few, the same aim is often thrown twice.
 const aims = [
@@ -36,6 +40,7 @@ data Model {
   throws: List<Dot> = [],
   surveyed: List<Int> = [0, 0, 0],
   is_dancing: Bool = false,  // The last throw's ending hasn't been told.
+  ghosts: List<Dot?> = [none, none, none],
 }
 
 fn Model.throws_here(self) -> List<Dot> { @throws.filter(dot => dot.couple == @couple) }
@@ -49,6 +54,11 @@ fn Model.list(self) -> List<Text> {
     label = if i == 0 and @is_dancing { "Dancing…" } else { fate_of(newest_first[i].ending).label }
     "{label} {aim_text(newest_first[i].aim)}"
   })
+}
+
+fn Model.ghost_line(self) -> Text {
+  dot = @ghosts[Int(@couple)] else return no_ghost
+  "Ghost: {fate_of(dot.ending).label} {aim_text(dot.aim)}"
 }
 
 fn shown_count(tab: BrowserTab) -> Int {
@@ -115,10 +125,38 @@ fn make_move(move: Move, pick: Int, tab: BrowserTab, edit model: Model) {
       erased = model.couple
       model.throws.retain(dot => dot.couple != erased)
       model.surveyed[Int(erased)] = 0
+      model.ghosts[Int(erased)] = none
     }
     :reload => {
       tab.reload()
       model.couple = :twins
+    }
+    :pin => {
+      if told == 0 { return }
+      make_move(:replay, pick, tab, edit model)
+      tab.click("Pin as ghost")
+      model.ghosts[Int(model.couple)] = here[pick % told]
+    }
+    :unpin => {
+      if model.ghosts[Int(model.couple)].take() is not none { tab.click("Unpin") }
+      return
+    }
+    :nudge => {
+      if told == 0 { return }
+      make_move(:replay, pick, tab, edit model)
+      from = here[pick % told]
+      tab.type("Step", "1")
+      if from.aim.speed == 19_000 {
+        expect tab.is_disabled("Faster")
+        return
+      }
+
+      tab.click("Faster")  // This keeps the dots too far apart for a click to mistake them.
+      tab.click("Pause")
+      model.ghosts[Int(model.couple)] = from
+      model.throws.push(Dot.thrown(model.couple, Aim { ..from.aim, speed: from.aim.speed + 1000 }))
+      model.is_dancing = true
+      return
     }
   }
 
@@ -130,9 +168,10 @@ test "through any mix of moves, the page agrees with a plain list of throws" {
   set_time_limit(180s)
   var chance = random.new(each(u64(1), 2, 3)), model = Model {}
   tab = open_page()
-  for _ in 0..40 {
+  for _ in 0..55 {
     make_move(moves[chance.below(moves.size)], chance.below(1000), tab, edit model)
     expect listed_throws(tab) == model.list() and shown_count(tab) == model.count()
+    expect ghost_line(tab) == model.ghost_line()
   }
 
   // A second tab has only what was saved to go by.
@@ -141,5 +180,6 @@ test "through any mix of moves, the page agrees with a plain list of throws" {
     choose_couple(other, couple.title)
     saved = Model { ..model, couple, is_dancing: false }
     expect listed_throws(other) == saved.list() and shown_count(other) == saved.count()
+    expect ghost_line(other) == saved.ghost_line()
   }
 }
