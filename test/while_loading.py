@@ -106,6 +106,22 @@ def a_verdict_corrects_a_dot_that_is_read_back_after_it(browser):
     return found == 2 * ["Held steady 34.000° at 2.500 km/s"] + [notice], found
 
 
+def a_pin_takes_the_place_of_one_that_is_read_back_after_it(browser):
+    pin = """
+        throwAt(%d);
+        button('Throw').dispatchEvent(new KeyboardEvent('keydown', { key: 'e', bubbles: true }));
+        for (let i = 0; i < 100; i++) await null;  // The page is drawn again, but no task runs.
+        if (count() != '1 throw') throw 'the dots were read back too soon';
+        button('Pin as ghost').click();
+        await until(() => count() != '1 throw');
+        await sleep(500);
+        return texts('.pinned small')"""
+    found = [browser.visit(pin % 35), browser.visit(pin % 36), browser.visit("""
+        await until(() => button('Unpin'));
+        return texts('.pinned small')""")]
+    return found == [[f"{degrees}.000° at 2.500 km/s"] for degrees in (35, 36, 36)], found
+
+
 def main():
     program = os.environ.get("CHROME_PATH") or shutil.which("chromium")
     if not program:
@@ -126,7 +142,8 @@ def main():
         time_limit.start()
         try:
             for test in [a_survey_fills_the_gaps_that_the_last_one_left, a_throw_is_listed_as_the_latest,
-                         a_verdict_corrects_a_dot_that_is_read_back_after_it]:
+                         a_verdict_corrects_a_dot_that_is_read_back_after_it,
+                         a_pin_takes_the_place_of_one_that_is_read_back_after_it]:
                 passed, found = test(browser)
                 if not passed:
                     print(f"failed: {test.__name__}, which found {found}")
