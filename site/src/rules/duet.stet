@@ -46,29 +46,6 @@ fn gap(one: Film, other: Film, year: F64, star: Star) -> F64 {
 
 pub proof fn either_may_be_the_ghost(one: Film, other: Film) {
   claim parting_year(one, other) == parting_year(other, one)
-
-  if parting_year(one, other) is some(year) {
-    parts_both_ways(year, one, other)
-    prove parting_year(other, one) is some(first) and first <= year
-  }
-
-  if parting_year(other, one) is some(year) {
-    parts_both_ways(year, other, one)
-    prove parting_year(one, other) is some(first) and first <= year
-  }
-}
-
-proof fn parts_both_ways(year: Int, one: Film, other: Film) {
-  require is_parted_in(year, one, other)
-  claim is_parted_in(year, other, one)
-
-  is_far_both_ways(one.position_in(F64(year), :red), other.position_in(F64(year), :red))
-  is_far_both_ways(one.position_in(F64(year), :gold), other.position_in(F64(year), :gold))
-  is_far_both_ways(one.position_in(F64(year), :blue), other.position_in(F64(year), :blue))
-}
-
-proof fn is_far_both_ways(a: Vector, b: Vector) {
-  claim identical(a.distance_to(b), b.distance_to(a))
 }
 
 pub type Standing = with_ghost | parted(year: Int) | still_together(year: Int)
