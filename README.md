@@ -7,7 +7,7 @@ Throw a third star at an orbiting pair, and try to leave with the partner you wa
 - **Watch two dances part.** At a verdict, pin the film as a ghost, or nudge its aim, which pins it and throws one step away. The ghost's hollow stars dance beside yours, and the clock tells when they part.
 - **Meet the goals.** There are eight, for each of three couples. Only your own throws count.
 
-Dots are saved in the browser, and "Share this aim" copies a link. "How it works" lists the keys.
+Dots and ghosts are saved in the browser, and "Share this aim" copies a link. "How it works" lists the keys.
 
 It's written in Stet, whose pages are experimental. It has been tried only in Chromium.
 
@@ -20,7 +20,7 @@ It's written in Stet, whose pages are experimental. It has been tried only in Ch
 
 - **A rare near collision leaves the energy off for good.** The worst that's known is Odd couple at -5.489° and 6.778 km/s, whose orbit reads 8.1 AU between neighbors of 8.3. The arithmetic stays, since saved dots and shared links have to replay the same paths. The generated test of energy would fail if it drew such an aim, as about one in a million is.
 - **Two tabs don't share a survey.** Two that start at once on the same view throw the same aims, and together can take a map past 30,000 dots.
-- **If two tabs change one saved volley in the same instant, the later save wins.** A volley is one throw of yours, or 100 of a survey's. So a correction could undo another tab's, which the next replay makes again, or bring back a volley that the other tab was just erasing.
+- **If two tabs change one saved volley in the same instant, the later save wins.** A volley is one throw of yours, or 100 of a survey's. So a correction could undo another tab's, which the next replay makes again, or bring back a volley that the other tab was just erasing. The same goes for a couple's ghost.
 
 ## The rules that it keeps
 
@@ -47,7 +47,7 @@ The proofs about the page's state assume that Stet's experimental model of a pag
 
 **A throw from the fields is at the numbers that they hold, or isn't made.** A comma is a decimal point. A number is rounded to the thousandth, and one that's out of range goes to the nearest limit. Any other text, or none, stops Enter, Throw and the T key. It stays in its field, which is marked as wrong once you leave it or try to throw. That lasts until you correct it, or set the aim by a slider, the sky, the map, a replay or a nudge.
 
-- Proved: throwing from the fields makes one throw if both read as numbers, and otherwise none. Its dot is at the aim that was read. Only letting go of the sky throws without reading them. Typing in a field changes just its own text, and leaving one keeps any text that doesn't read as a number.
+- Proved: throwing from the fields makes one throw if both read as numbers, and otherwise none. Its dot is at the aim that was read. Only letting go of the sky, or a nudge, throws without reading them. Typing in a field changes just its own text, and leaving one keeps any text that doesn't read as a number.
 - Only tested: how the text is read and rounded to an aim, that the fields show that text, and when they're marked and cleared.
 
 **A dot replays the same encounter.** An aim is two whole numbers, and an encounter is worked out in full before it's shown.
@@ -65,11 +65,23 @@ The proofs about the page's state assume that Stet's experimental model of a pag
 
 **A ghost is a dot on its own couple's map.** A film can be pinned from its verdict on, in place of that couple's ghost. A reload keeps it, and links neither carry nor change it. When clearing leaves no dot at its aim, it goes for good.
 
+- Proved: the ghost is a saved dot of its couple, at the aim that was pinned, and there's none if no dot is there. Pinning saves the couple and aim on show, and nothing else saves a pin. Only Unpin, or a check that finds no ghost for that couple, removes one. These proofs stop at `save_pin` and `forget_pin` in ghost.stet.
+- Only tested: when pinning is offered, that clearing makes that check, and storage, through reloads, links, two tabs and a pin made as the page opens.
+
 **A ghost changes nothing, and shows its own encounter at the year on the clock.** Every film has the same paths, ending, pace and camera with it as without. Pinning adds no dot and wins no goal. The ghost's stars go at their own verdict, and their trails stay.
+
+- Proved: a film depends only on its couple and aim, as above. Pinning and unpinning never change the scene, seek, pause, or save or erase a dot.
+- Only tested: where the ghost's stars and trails are drawn and when they go, and that the sky keeps its size, pace and camera.
 
 **Two dances part in the same year whichever is the ghost, and however they're watched.** That's the first whole year, up to the earlier verdict, in which some star is over 5 AU from its ghost. The page says so once the clock reads that year. If there's none, it says that they're still together, from the earlier verdict on.
 
+- Proved: the year is the first such one, none is missed, and it's the same with the two films swapped. A parting is told just when the clock has reached that year, and "still together" just from the earlier verdict, with its years.
+- Only tested, against a plain model: a star's place between two steps, the distance to its ghost, and that one of the two is always told by the verdict. Also what the clock reads, that the page compares the right two films, and its words.
+
 **A nudge pins the film on show, and is a throw of yours one step from that film's aim.** It's offered only from the verdict on, and never past a limit. It ignores what the fields hold, and sets them as a replay does.
+
+- Proved: at a verdict a nudge throws once, exactly one step from the film's aim, unless that would pass a limit. Otherwise it neither throws nor pins. It pins before it moves the aim.
+- Only tested: the sizes of the steps, that the couple stays the same, the fields, and which buttons are disabled.
 
 Gravity is only tested: against Kepler's third law, a plain Runge-Kutta model, the conservation of energy, and Burrau's problem, which is given finer steps than the page uses. A long tangle magnifies rounding, so it's repeatable but isn't the exact path that real stars would take. The drawings, the figures and what meets each goal are only tested.
 
@@ -79,6 +91,10 @@ Gravity is only tested: against Kepler's third law, a plain Runge-Kutta model, t
 - The stars are points in a plane, and never collide. The couple starts from the same place each time.
 - A dot is saved at the throw, and shows as a blank ring until its verdict or until you move on. Choosing the ring starts its dance again.
 - Aim again and choosing another couple set no aim, so they leave a wrong field as it is. Meanwhile its slider, the arrow and "Share this aim" go by the last number that it held.
+- The clock stops at a film's verdict, while its stars fly on for two seconds. A ghost that's still dancing stops with the clock.
+- The clock rounds, so it reads a parting's year from half a year before. A verdict at 279.6 years reads 280, but the last whole year in which it can part is 279.
+- The buttons for pinning and nudging are always there, and are disabled before a verdict, so that the sky never changes size. The step goes back to 0.001 on a reload.
+- If another tab has erased the dot of the film on show, it can't be pinned, and a nudge only throws.
 - A survey fills a map no further than 30,000 dots, going by those that it has when the survey starts. Your own throws are never refused.
 - Any change to the arithmetic in motion.stet, or to the launch or the referee, changes what saved dots replay. A test pins three long encounters. If you mean to change them, rename `volleys-1` in logbook.stet. It's been kept through fixes to the referee that changed no path, and only a few verdicts in a million.
 
