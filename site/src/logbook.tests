@@ -244,6 +244,7 @@ test "whatever was saved, a verdict gives every dot of its throw that ending, an
     }
 
     expect notices(tab) == if model == before { 0 } else { 1 }
+    tab.hover(css("h1"))  // A notice stays for as long as the pointer is on it.
     wait(6s)
     for i, volley in model { expect stored_volley(tab, i) == volley }
     expect tab.texts(css(".throws small")) == order
