@@ -157,7 +157,7 @@ fn expect_room_for_all(tab: BrowserTab, width: Int) {
 
 test "at any width, a nudge and its parting fit, the sky keeps its size, and the slider goes back" {
   set_time_limit(180s)
-  (width, is_touch) = each((320, false), (320, true), (390, true), (1280, false))
+  (width, is_touch) = each((320, false), (320, true), (390, true), (580, true), (1280, false))
   tab = open_sized(width, is_touch)
   size = tab.bounding_box(sky)
   throw_and_skip(tab, "18.5", "2.4")

@@ -38,9 +38,12 @@ pub fn paint_film(pen: Pen, size: Vector, film: Film, seconds: F64, ghost: Froze
 fn paint_ghost(pen: Pen, camera: Camera, ghost: Film, year: F64) {
   reached = min(year, ghost.verdict_year)
   frames = ghost.frames[..ghost.index_in(reached) + 1]
+
+  // A sharp screen's pixel is so fine that a fainter line would be lost.
+  opacity = if window.device_pixel_ratio > 1.5 { 0.48 } else { 0.35 }
   for star in Star.all {
     now = ghost.position_in(reached, star)
-    paint_hairline(pen, path(camera, frames, now, star), tint(star, 0.35))
+    paint_hairline(pen, path(camera, frames, now, star), tint(star, opacity))
     if year < ghost.verdict_year {
       paint_hollow_star(pen, camera, star, frames[0].sky.body(star).mass, now)
     }

@@ -1,7 +1,6 @@
 // A film and its ghost, and when their dances part.
 import ./film { Film }
 import ./sky { Star }
-import ./vector { Vector }
 
 const parting_distance = 5.0
 

@@ -10,7 +10,7 @@
   background: #10132ab0;
 }
 
-.playback input { width: 8rem; }
+.playback input { width: min(8rem, 16vw); }
 .playback button { white-space: nowrap; }
 
 /* Only Aim again fits beside a phone's clock, so the rest have a strip of their own below the sky. */
