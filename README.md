@@ -7,7 +7,7 @@ Throw a third star at an orbiting pair, and try to leave with the partner you wa
 - **Watch two dances part.** At a verdict, pin the film as a ghost, or nudge its aim, which pins it and throws one step away. The ghost's hollow stars dance beside yours, and the clock tells when they part.
 - **Meet the goals.** There are eight, for each of three couples. Only your own throws count.
 
-Dots and ghosts are saved in the browser, and "Share this aim" copies a link. "How it works" lists the keys.
+Dots and ghosts are saved in the browser, and "Share this aim" copies a link, which brings your ghost along. "How it works" lists the keys.
 
 It's written in Stet, whose pages are experimental. It has been tried only in Chromium.
 
@@ -37,7 +37,7 @@ The proofs about the page's state assume that Stet's experimental model of a pag
 - Proved: an encounter is undecided if its last step isn't within the clock, and only then. It isn't kept undecided by an error in its energy, except while the pair is in a close pass. Its dot gets the undecided color just when it is, and it wins no goal but Last dance.
 - Only tested: that time moves forward, so that every encounter does end, and that a close pass is soon over.
 
-**Every throw adds exactly one dot.** That includes a throw that's interrupted, a repeat of an earlier aim, and each throw of a survey.
+**Every throw adds exactly one dot.** That includes a throw that's interrupted, a repeat of an earlier aim, and each throw of a survey. A link's ghost is thrown too, once, if its map has no dot at that aim.
 
 - Proved, of throwing: a throw saves one dot, which is the one for the couple and aim on show, and plays that dot's film. A replay hands the logbook no throw. A survey goes through its planned aims in order, each once, until it ends, is stopped or can't reach the other core. It saves each volley that comes back once. Nothing else in the page asks the logbook to add a dot.
 - Proved, of the map: a couple's list of dots has each of its saved dots as often as it was saved, apart from the one whose ending is still secret. The player's own list has none of a survey's. One more saved volley adds just its own dots.
@@ -63,7 +63,7 @@ The proofs about the page's state assume that Stet's experimental model of a pag
 - Proved, of such a volley: each dot of that couple and aim has the ending, and the rest are unchanged. It keeps its thrower, its number, and its dots' aims in their order. These proofs also stop at `save`.
 - Only tested: that the correction goes on after that wait, that the map, its counts, the list and the goals follow, in another tab and after a reload too, that the list keeps its order, and what the page says.
 
-**A ghost is a dot on its own couple's map.** A film can be pinned from its verdict on, in place of that couple's ghost. A reload keeps it, and links neither carry nor change it. When clearing leaves no dot at its aim, it goes for good.
+**A ghost is a dot on its own couple's map.** A film can be pinned from its verdict on, in place of that couple's ghost. A link can pin one too. A reload keeps it. When clearing leaves no dot at its aim, it goes for good.
 
 - Proved: the ghost is a saved dot of its couple, at the aim that was pinned, and there's none if no dot is there. Pinning saves the couple and aim on show, and nothing else saves a pin. Only Unpin, or a check that finds no ghost for that couple, removes one. These proofs stop at `save_pin` and `forget_pin` in ghost.stet.
 - Only tested: when pinning is offered, that clearing makes that check, and storage, through reloads, links, two tabs and a pin made as the page opens.
@@ -83,6 +83,8 @@ The proofs about the page's state assume that Stet's experimental model of a pag
 - Proved: at a verdict a nudge throws once, exactly one step from the film's aim, unless that would pass a limit. Otherwise it neither throws nor pins. It pins before it moves the aim.
 - Only tested: the sizes of the steps, that the couple stays the same, the fields, and which buttons are disabled.
 
+**Whoever opens a link and throws sees the same two dances as its sender, parting in the same year.** A link has the aim of its couple's ghost, unless that's the aim being shared. Opening it sets the couple and aim, and pins that ghost in place of any other. It starts no film, wins no goal, adds nothing to "Your latest throws", and changes no other couple's ghost. Your own ghost stays if the link has none, has one at its own aim, or has a ghost or a throw that can't be read. So every link from before there were ghosts in them opens as it did.
+
 Gravity is only tested: against Kepler's third law, a plain Runge-Kutta model, the conservation of energy, and Burrau's problem, which is given finer steps than the page uses. A long tangle magnifies rounding, so it's repeatable but isn't the exact path that real stars would take. The drawings, the figures and what meets each goal are only tested.
 
 ## Choices that the brief left open
@@ -95,7 +97,9 @@ Gravity is only tested: against Kepler's third law, a plain Runge-Kutta model, t
 - The clock rounds, so it reads a parting's year from half a year before. A verdict at 279.6 years reads 280, but the last whole year in which it can part is 279.
 - The buttons for pinning and nudging are always there, and are disabled before a verdict, so that the sky never changes size. The step goes back to 0.001 on a reload.
 - If another tab has erased the dot of the film on show, it can't be pinned, and a nudge only throws.
-- A survey fills a map no further than 30,000 dots, going by those that it has when the survey starts. Your own throws are never refused.
+- A ghost has to be a dot, and whoever opens a link seldom has one at its ghost's aim. The link then adds that dot, as a survey of one throw. So it counts among the map's throws, isn't yours, stays when it's unpinned, and goes with "Clear the surveys".
+- Once a link's ghost is pinned, it's taken out of the address. Otherwise a reload would undo whatever you'd pinned, unpinned or cleared since. To pass the link on, use "Share this aim".
+- A survey fills a map no further than 30,000 dots, going by those that it has when the survey starts. Your own throws are never refused, and neither is a link's ghost.
 - Any change to the arithmetic in motion.stet, or to the launch or the referee, changes what saved dots replay. A test pins three long encounters. If you mean to change them, rename `volleys-1` in logbook.stet. It's been kept through fixes to the referee that changed no path, and only a few verdicts in a million.
 
 ## The code
