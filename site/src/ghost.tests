@@ -77,12 +77,12 @@ test "a survey's ghost outlasts the surveys only if one of my throws has its aim
   expect ghost_line(tab) == if is_mine_too { pinned } else { no_ghost }
 }
 
-test "a link carries no ghost, and opening one keeps mine" {
+test "a link carries my ghost, and opening one that has none keeps mine" {
   tab = open_page()
   throw_and_pin(tab, "-4", "7")
   type_aim(tab, "2", "2")
   tab.click("Share this aim")
-  expect (tab.copied() else "").ends_with("/?throw=twins_2000_2000")
+  expect (tab.copied() else "").ends_with("/?throw=twins_2000_2000&ghost=-4000_7000")
   tab.visit("/?throw=twins_3000_3000")
   expect shown_aim(tab) == ("3.000", "3.000") and ghost_line(tab) == red_ghost
 }

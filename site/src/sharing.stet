@@ -3,7 +3,8 @@ import browser
 import router
 import widgets/toasts
 import ./game
-import ./rules/link { link_code, read_link_code }
+import ./ghost
+import ./rules/link { ghost_code, link_code, read_link_code }
 
 pub fn follow_link() {
   code = router.query("throw") else return
@@ -18,10 +19,15 @@ pub fn follow_link() {
 pub action copy_link() {
   skip if running
 
-  link =
+  address =
     "{window.location.origin}{window.location.pathname}?throw={link_code(game.couple, game.aim)}"
+  (link, notice) = match ghost_code(game.aim, ghost.dot?.aim) {
+    some(code) => ("{address}&ghost={code}", "Copied a link to this aim and its ghost.")
+    none => (address, "Copied a link to this aim.")
+  }
+
   if await Clipboard.write(link) {
-    toasts.show("Copied a link to this aim.", kind: :success)
+    toasts.show(notice, kind: :success)
   } else {
     toasts.show(
       "This browser wouldn't copy the link, which is {link}",

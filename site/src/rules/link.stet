@@ -1,4 +1,4 @@
-// A throw as one word for a link, such as "twins_-14000_2500".
+// A throw as one word for a link, such as "twins_-14000_2500", and its ghost as "-13900_2500".
 import ./aim { Aim, Angle, Speed }
 import ./couple { Couple }
 
@@ -12,4 +12,12 @@ pub fn read_link_code(code: Str) -> (Couple, Aim)? {
 
 pub proof fn a_link_loses_nothing(couple: Couple, aim: Aim) {
   claim read_link_code(link_code(couple, aim)) == some((couple, aim))
+}
+
+// A ghost at the very aim that's being shared is left out, since it would give away the ending.
+pub fn ghost_code(aim: Aim, ghost: Aim?) -> Text? {
+  claim (result is none) == (ghost is none or ghost == aim)
+
+  pinned = try ghost
+  if pinned == aim { none } else { "{pinned.angle}_{pinned.speed}" }
 }
