@@ -38,8 +38,9 @@ claim never uses logbook.forget except [logbook.erase]
 claim never uses logbook.correct except [game.correct_dots]
 claim never uses game.correct_dots except [game.seek]
 
-// A ghost comes only by pinning, and goes only by unpinning or clearing.
-claim never uses ghost.save_pin except [ghost.pin]
+// A ghost comes only by pinning or from a link, and goes only by unpinning or clearing.
+claim never uses ghost.save_pin except [ghost.pin, ghost.pin_from_link]
+claim never uses ghost.pin_from_link except [sharing.follow_link]
 claim never uses ghost.forget_pin except [ghost.unpin, ghost.unpin_if_cleared]
 
 // Only a drag on the sky, or a nudge, throws without reading the fields.

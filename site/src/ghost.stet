@@ -43,6 +43,8 @@ pub fn pin() {
   if @can_pin { save_pin(game.couple, game.aim) }
 }
 
+pub fn pin_from_link(couple: Couple, aim: Aim) { save_pin(couple, aim) }
+
 pub fn unpin() {
   claim forget_pin.calls.size == 1
   claim before forget_pin(couple) { couple == old game.couple }

@@ -1,15 +1,14 @@
 import json
 import test_tabs { BrowserTab, css, wait }
 import ./helpers {
-  choose_couple, clear, click_map, ghost_line, map, no_ghost, on_map, open_page, shown_aim,
-  standing, survey_briefly, throw_and_pin, throw_and_skip, throw_count, type_aim, verdict,
+  choose_couple, clear, click_map, ghost_line, gold_ghost, map, no_ghost, on_map, open_page,
+  red_ghost, shown_aim, standing, survey_briefly, throw_and_pin, throw_and_skip, throw_count,
+  type_aim, verdict,
 }
 
 with test_tabs
 
 const mark = css(".ghost-mark")
-const red_ghost = "Ghost: Stole red -4.000° at 7.000 km/s"
-const gold_ghost = "Ghost: Stole gold -14.000° at 2.500 km/s"
 
 test "a film can be pinned only while its verdict is on show" {
   tab = open_page()

@@ -58,6 +58,8 @@ pub fn throw_and_skip(tab: BrowserTab, degrees: Str, speed: Str) {
 
 pub fn listed_throws(tab: BrowserTab) -> List<Text> { tab.texts(css(".throws li")) }
 
+pub fn goals_met(tab: BrowserTab) -> List<Text> { tab.texts(css(".met strong")) }
+
 pub const map = css("#map")
 
 // Where an aim is on the whole map, which spans 74.88 degrees and 18.72 km/s.
@@ -87,6 +89,8 @@ pub fn ghost_line(tab: BrowserTab) -> Text { tab.texts(css(".pinned p")).join(""
 pub fn standing(tab: BrowserTab) -> Text { tab.texts(css(".clock .standing")).join("") }
 
 pub const no_ghost = "No ghost. Pin a dance at its verdict."
+pub const red_ghost = "Ghost: Stole red -4.000° at 7.000 km/s"
+pub const gold_ghost = "Ghost: Stole gold -14.000° at 2.500 km/s"
 
 pub fn throw_and_pin(tab: BrowserTab, degrees: Str, speed: Str) {
   throw_and_skip(tab, degrees, speed)

@@ -2,7 +2,7 @@ import json
 import random
 import test_tabs { BrowserTab, becomes_true, css, wait }
 import ./helpers {
-  choose_couple, correction_notice, listed_throws, map_color, on_map, open_page, shown_aim,
+  choose_couple, correction_notice, goals_met, listed_throws, map_color, on_map, open_page, shown_aim,
   throw_and_skip, throw_count, type_aim, verdict,
 }
 import ./rules/aim { Aim }
@@ -103,8 +103,6 @@ fn stored_volley(tab: BrowserTab, i: Int) -> Volley {
 fn mine(number: Int, dot: Dot) -> Volley { Volley { thrower: :player, number, dots: [dot] } }
 
 fn notices(tab: BrowserTab) -> Int { tab.count(css("[data-kind]"), showing: correction_notice) }
-
-fn goals_met(tab: BrowserTab) -> List<Text> { tab.texts(css(".met strong")) }
 
 // The map's counts, apart from those that are 0.
 fn counts(tab: BrowserTab) -> List<Text> {

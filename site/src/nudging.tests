@@ -1,8 +1,8 @@
 import json
 import test_tabs { BrowserTab, css, role }
 import ./helpers {
-  clear, ghost_line, click_map, listed_throws, type_aim, no_ghost, on_map, open_page, shown_aim,
-  standing, throw_and_skip, throw_count, verdict,
+  clear, ghost_line, click_map, goals_met, listed_throws, type_aim, no_ghost, on_map, open_page,
+  shown_aim, standing, throw_and_skip, throw_count, verdict,
 }
 import ./rules/dots { Dot, Volley }
 
@@ -17,8 +17,6 @@ fn enabled_nudges(tab: BrowserTab) -> List<Text> {
   buttons: List<Text> = ["Aim up", "Aim down", "Faster", "Slower"]
   buttons.filter(button => tab.is_enabled(button))
 }
-
-fn goals_met(tab: BrowserTab) -> List<Text> { tab.texts(css(".met strong")) }
 
 test "a nudge pins the film and throws a thousandth away, and the parting isn't told early" {
   set_time_limit(120s)

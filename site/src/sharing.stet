@@ -1,10 +1,11 @@
-// Links to a throw. Opening one only sets the aim, so the throw is still the visitor's to make.
+// Links to a throw. Opening one only sets the aim and pins any ghost, so the throw is still the
+// visitor's to make.
 import browser
 import router
 import widgets/toasts
 import ./game
 import ./ghost
-import ./rules/link { ghost_code, link_code, read_link_code }
+import ./rules/link { ghost_code, link_code, read_ghost_code, read_link_code }
 
 pub fn follow_link() {
   code = router.query("throw") else return
@@ -13,7 +14,14 @@ pub fn follow_link() {
 
   game.set_couple(couple)
   game.set_aim(aim)
-  toasts.show("Someone has lined up this throw for you. Press Throw to see it.")
+  match read_ghost_code(aim, router.query("ghost")) {
+    :absent => toasts.show("Someone has lined up this throw for you. Press Throw to see it.")
+    :unreadable => toasts.show("That link's ghost couldn't be read.", kind: :warning)
+    :at(ghost_aim) => {
+      toasts.show("Someone has lined up this throw and its ghost for you. Press Throw to see them.")
+      ghost.pin_from_link(couple, ghost_aim)
+    }
+  }
 }
 
 pub action copy_link() {

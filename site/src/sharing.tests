@@ -1,8 +1,11 @@
-import test_tabs { BrowserTab, css, open_tab }
+import json
+import test_tabs { BrowserTab, css, open_tab, role }
 import ./helpers {
-  choose_couple, open_page, shown_aim, throw_and_pin, type_aim, throw_and_skip, throw_count,
-  verdict,
+  choose_couple, ghost_line, goals_met, gold_ghost, listed_throws, open_page, red_ghost, shown_aim,
+  standing, throw_and_pin, throw_and_skip, throw_count, type_aim, verdict,
 }
+import ./rules/aim { Aim }
+import ./rules/dots { Dot, Volley }
 
 with test_tabs
 
@@ -70,4 +73,96 @@ test "a saved pin that has no dot isn't shared" {
   throw_and_skip(tab, "-4", "7")
   type_aim(tab, "-14", "2.5")
   expect share(tab) == "/?throw=twins_-14000_2500&ghost=-4000_7000"
+}
+
+const ghost_notice =
+  "Someone has lined up this throw and its ghost for you. Press Throw to see them."
+
+const no_throws = "None yet. Each one will be here to watch again."
+const tightened_ghost = "Ghost: Tightened 18.500° at 2.400 km/s"
+
+// Its map has two dots, and the red one is the ghost.
+fn open_with_red_ghost() -> BrowserTab {
+  tab = open_page()
+  throw_and_skip(tab, "-14", "2.5")
+  throw_and_pin(tab, "-4", "7")
+  tab
+}
+
+fn throw_as_aimed(tab: BrowserTab) {
+  tab.click("Throw")
+  tab.click("Skip to the end")
+}
+
+test "a link pins its ghost in place of mine, and starts no film" {
+  tab = open_with_red_ghost()
+  tab.visit("/?throw=twins_-13900_2500&ghost=-14000_2500")
+  expect shown_aim(tab) == ("-13.900", "2.500") and tab.count(role(:timer)) == 0
+  expect notices(tab) == [ghost_notice] and throw_count(tab) == "2 throws"
+  expect ghost_line(tab) == gold_ghost and tab.count(css(".ghost-mark")) == 1
+  throw_as_aimed(tab)
+  expect verdict(tab)[1] == "Red escapes after 282 years. You and gold share an orbit of 7.5 AU."
+  expect standing(tab) == "Parted in year 272" and tab.count(role(:timer)) == 1
+  tab.visit("/")
+  expect ghost_line(tab) == gold_ghost and throw_count(tab) == "3 throws"
+}
+
+test "a link's ghost is its own couple's, and the others keep theirs" {
+  tab = open_page()
+  throw_and_pin(tab, "-14", "2.5")
+  choose_couple(tab, "Odd couple")
+  throw_and_skip(tab, "-4", "7")
+  tab.visit("/?throw=uneven_-4000_8000&ghost=-4000_7000")
+  expect tab.has_text(css("[role=tab][aria-selected=true]"), "Odd couple")
+  expect ghost_line(tab) == red_ghost
+  throw_as_aimed(tab)
+  expect verdict(tab)[1] == "Gold escapes after 38 years. You and red share an orbit of 6.8 AU."
+  expect standing(tab) == "Parted in year 26"
+  choose_couple(tab, "Twins")
+  expect ghost_line(tab) == gold_ghost
+}
+
+test "a link's ghost may be a survey's dot, which stays the survey's" {
+  tab = open_page()
+  dots: List<Dot> = [Dot.thrown(:twins, Aim { angle: 18_500, speed: 2400 })]
+  tab.store_file("volleys-1/a", json.encode(Volley { thrower: :survey, number: 1, dots }).bytes)
+  tab.visit("/?throw=twins_18501_2400&ghost=18500_2400")
+  expect ghost_line(tab) == tightened_ghost and throw_count(tab) == "1 throw"
+  expect listed_throws(tab) == [no_throws] and goals_met(tab) == []
+  throw_as_aimed(tab)
+  expect verdict(tab)[1] == "Gold escapes after 306 years. You and red share an orbit of 5.1 AU."
+  expect standing(tab) == "Parted in year 291" and goals_met(tab) == ["Steal the red star"]
+}
+
+test "a link with no ghost, or with one at its own aim, keeps mine" {
+  tab = open_with_red_ghost()
+  for ending in ["", "&ghost=-14000_2500"] {
+    tab.visit("/?throw=twins_-14000_2500{ending}")
+    expect notices(tab) == ["Someone has lined up this throw for you. Press Throw to see it."]
+    expect ghost_line(tab) == red_ghost
+  }
+
+  throw_as_aimed(tab)
+  expect standing(tab) == "Parted in year 13"
+}
+
+test "a link whose ghost can't be read still sets the aim, and keeps mine" {
+  set_time_limit(120s)
+  tab = open_with_red_ghost()
+  for code in ["36001_2500", "-14000_999", "-14000", "-14000_2500_1", "x", "", "%"] {
+    tab.visit("/?throw=twins_3000_3000&ghost={code}")
+    expect shown_aim(tab) == ("3.000", "3.000") and ghost_line(tab) == red_ghost
+    expect notices(tab) == ["That link's ghost couldn't be read."]
+    expect tab.count(css("[data-kind=warning]")) == 1 and throw_count(tab) == "2 throws"
+  }
+}
+
+test "a ghost is ignored in a link that has no throw" {
+  tab = open_with_red_ghost()
+  for code in ["-14000_2500", "x"] {
+    tab.visit("/?throw=nobody_3000_3000&ghost={code}")
+    expect notices(tab) == ["That link doesn't describe a throw."] and ghost_line(tab) == red_ghost
+    tab.visit("/?ghost={code}")
+    expect notices(tab) == [] and ghost_line(tab) == red_ghost
+  }
 }
