@@ -51,14 +51,14 @@ class Browser:
         self.process.stdin.flush()
         return self.read_until(lambda message: "id" in message)["result"]
 
-    def visit(self, steps):
+    def visit(self, steps, query=""):
         """Loads the page, takes the steps as soon as it's drawn, and gives what they return."""
         script = self.call("Page.addScriptToEvaluateOnNewDocument", source=f"""{HELPERS}
             drawn.then(async () => {{
               if (count() != '0 throws') throw 'the dots were read back too soon';
               {steps}
             }}).catch(String).then(result => sleep(1000).then(() => report(JSON.stringify(result))))""")
-        self.call("Page.navigate", url=self.address)
+        self.call("Page.navigate", url=self.address + query)
         message = self.read_until(lambda message: message.get("method") == "Runtime.bindingCalled")
         self.call("Page.removeScriptToEvaluateOnNewDocument", **script)
         return json.loads(message["params"]["payload"])
@@ -122,6 +122,28 @@ def a_pin_takes_the_place_of_one_that_is_read_back_after_it(browser):
     return found == [[f"{degrees}.000° at 2.500 km/s"] for degrees in (35, 36, 36)], found
 
 
+def a_link_adds_no_dot_where_one_is_read_back_after_it(browser):
+    look = """
+        await until(() => button('Unpin'));
+        await sleep(500);
+        return [count(), ...texts('.pinned small')]"""
+    before, after = browser.visit(look), browser.visit(look, "?throw=twins_0_2500&ghost=30000_2500")
+    return after == [before[0], "30.000° at 2.500 km/s"], (before, after)
+
+
+def a_pin_takes_the_place_of_a_links_ghost_that_is_still_waiting(browser):
+    found = browser.visit("""
+        throwAt(28);
+        button('Throw').dispatchEvent(new KeyboardEvent('keydown', { key: 'e', bubbles: true }));
+        for (let i = 0; i < 100; i++) await null;
+        if (count() != '1 throw') throw 'the dots were read back too soon';
+        button('Pin as ghost').click();
+        await until(() => count() != '1 throw');
+        await sleep(500);
+        return texts('.pinned small')""", "?throw=twins_0_2500&ghost=29000_2500")
+    return found == ["28.000° at 2.500 km/s"], found
+
+
 def main():
     program = os.environ.get("CHROME_PATH") or shutil.which("chromium")
     if not program:
@@ -143,7 +165,9 @@ def main():
         try:
             for test in [a_survey_fills_the_gaps_that_the_last_one_left, a_throw_is_listed_as_the_latest,
                          a_verdict_corrects_a_dot_that_is_read_back_after_it,
-                         a_pin_takes_the_place_of_one_that_is_read_back_after_it]:
+                         a_pin_takes_the_place_of_one_that_is_read_back_after_it,
+                         a_link_adds_no_dot_where_one_is_read_back_after_it,
+                         a_pin_takes_the_place_of_a_links_ghost_that_is_still_waiting]:
                 passed, found = test(browser)
                 if not passed:
                     print(f"failed: {test.__name__}, which found {found}")

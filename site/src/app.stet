@@ -25,9 +25,10 @@ import ./sling
 
 const config = site.Config { base: "./", wasm: ["site/src/rules/encounter"] }
 
-// Dots come only from a throw or a survey, and go only by way of the function that asks first.
+// Dots come only from a throw, a survey or a link's ghost, and go only by way of the function that
+// asks first.
 claim never uses logbook.add_throw except [game.throw]
-claim never uses logbook.add_survey except [surveyor.throw_volley]
+claim never uses logbook.add_survey except [surveyor.throw_volley, ghost.pin_from_link]
 claim never uses surveyor.throw_volley except [surveyor.throw_plan]
 claim never uses surveyor.throw_plan except [surveyor.survey]
 claim never uses logbook.erase except [erasing.erase]
@@ -46,7 +47,7 @@ claim never uses ghost.forget_pin except [ghost.unpin, ghost.unpin_if_cleared]
 // Only a drag on the sky, or a nudge, throws without reading the fields.
 claim never uses game.throw except [game.throw_from_fields, sling.release, nudging.nudge]
 
-task open_link { sharing.follow_link() }
+task open_link { await sharing.follow_link() }
 
 view Page() {
   <div class="page dark" on.keydown={keys.press(event)}>

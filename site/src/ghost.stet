@@ -43,7 +43,14 @@ pub fn pin() {
   if @can_pin { save_pin(game.couple, game.aim) }
 }
 
-pub fn pin_from_link(couple: Couple, aim: Aim) { save_pin(couple, aim) }
+// A ghost has to be a dot, so a map that has none at this aim gets one. It's saved as a survey's,
+// since the visitor didn't throw it.
+pub fn pin_from_link(couple: Couple, aim: Aim) {
+  // The pin doesn't wait, or it could replace one that the visitor has made since.
+  save_pin(couple, aim)
+  await logbook.wait_until_loaded()
+  if logbook.dot_at(couple, aim) is none { logbook.add_survey([Dot.thrown(couple, aim)]) }
+}
 
 pub fn unpin() {
   claim forget_pin.calls.size == 1

@@ -19,7 +19,7 @@ pub fn follow_link() {
     :unreadable => toasts.show("That link's ghost couldn't be read.", kind: :warning)
     :at(ghost_aim) => {
       toasts.show("Someone has lined up this throw and its ghost for you. Press Throw to see them.")
-      ghost.pin_from_link(couple, ghost_aim)
+      await ghost.pin_from_link(couple, ghost_aim)
     }
   }
 }

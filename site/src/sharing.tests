@@ -1,8 +1,9 @@
 import json
-import test_tabs { BrowserTab, css, open_tab, role }
+import test_tabs { BrowserTab, css, open_tab, role, wait }
 import ./helpers {
-  choose_couple, ghost_line, goals_met, gold_ghost, listed_throws, open_page, red_ghost, shown_aim,
-  standing, throw_and_pin, throw_and_skip, throw_count, type_aim, verdict,
+  choose_couple, clear, click_map, no_ghost, on_map, ghost_line, goals_met, gold_ghost,
+  listed_throws, open_page, red_ghost, shown_aim, standing, throw_and_pin, throw_and_skip,
+  throw_count, type_aim, verdict,
 }
 import ./rules/aim { Aim }
 import ./rules/dots { Dot, Volley }
@@ -164,5 +165,73 @@ test "a ghost is ignored in a link that has no throw" {
     expect notices(tab) == ["That link doesn't describe a throw."] and ghost_line(tab) == red_ghost
     tab.visit("/?ghost={code}")
     expect notices(tab) == [] and ghost_line(tab) == red_ghost
+  }
+}
+
+const tightened_link = "/?throw=twins_18501_2400&ghost=18500_2400"
+
+test "a friend with nothing saved sees the same two dances, parting in the same year" {
+  set_time_limit(120s)
+  (couple, degrees, speed, nudge) = each(
+    ("Twins", "18.5", "2.4", "Aim up"),
+    ("Odd couple", "2", "2", "Slower"),
+    ("Long swing", "-36", "19", "Aim up"),
+  )
+
+  tab = open_page()
+  choose_couple(tab, couple)
+  throw_and_skip(tab, degrees, speed)
+  tab.click(nudge)
+  tab.click("Skip to the end")
+  friend = open_tab(share(tab), browser: "friend")
+  expect notices(friend) == [ghost_notice] and ghost_line(friend) == ghost_line(tab)
+  expect listed_throws(friend) == [no_throws] and goals_met(friend) == []
+  throw_as_aimed(friend)
+  expect verdict(friend) == verdict(tab) and standing(friend) == standing(tab)
+  expect standing(friend) != "" and share(friend) == share(tab)
+}
+
+test "a link adds its ghost's dot just once, which replays but is never mine" {
+  tab = open_page()
+  for _ in 0..2 {
+    tab.visit(tightened_link)
+    expect ghost_line(tab) == tightened_ghost and throw_count(tab) == "1 throw"
+  }
+
+  click_map(tab, on_map(tab, 18.5, 2.4))
+  tab.click("Skip to the end")
+  expect verdict(tab)[1].starts_with("You escape after 301 years.")
+  expect listed_throws(tab) == [no_throws] and goals_met(tab) == []
+  tab.click("Aim up")
+  tab.click("Skip to the end")
+  expect goals_met(tab) == ["Steal the red star"] and throw_count(tab) == "2 throws"
+  clear(tab, "Clear the surveys")
+  expect ghost_line(tab) == no_ghost and throw_count(tab) == "1 throw"
+}
+
+test "another couple's dot at the same aim doesn't stand in for a link's ghost" {
+  tab = open_with_red_ghost()
+  tab.visit("/?throw=uneven_-4000_8000&ghost=-4000_7000")
+  expect ghost_line(tab) == red_ghost and throw_count(tab) == "1 throw"
+  choose_couple(tab, "Twins")
+  expect throw_count(tab) == "2 throws"
+}
+
+test "a link brings its ghost when nothing can be saved" {
+  tab = open_page()
+  tab.set_storage_full(true)
+  tab.visit(tightened_link)
+  wait(1s)
+  throw_as_aimed(tab)
+  expect ghost_line(tab) == tightened_ghost and standing(tab) == "Parted in year 291"
+}
+
+test "two tabs that open links for different couples both get both ghosts" {
+  tabs = [open_page(tightened_link), open_page("/?throw=uneven_-4000_8000&ghost=-4000_7000")]
+  for tab in tabs {
+    choose_couple(tab, "Twins")
+    expect ghost_line(tab) == tightened_ghost and throw_count(tab) == "1 throw"
+    choose_couple(tab, "Odd couple")
+    expect ghost_line(tab) == red_ghost and throw_count(tab) == "1 throw"
   }
 }
