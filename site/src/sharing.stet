@@ -20,6 +20,9 @@ pub fn follow_link() {
     :at(ghost_aim) => {
       toasts.show("Someone has lined up this throw and its ghost for you. Press Throw to see them.")
       await ghost.pin_from_link(couple, ghost_aim)
+
+      // Otherwise a reload would pin it again, whatever had been pinned or cleared since.
+      router.replace("?throw={code}")
     }
   }
 }

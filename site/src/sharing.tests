@@ -235,3 +235,18 @@ test "two tabs that open links for different couples both get both ghosts" {
     expect ghost_line(tab) == red_ghost and throw_count(tab) == "1 throw"
   }
 }
+
+test "a reload doesn't undo what I've done with a link's ghost" {
+  tab = open_page(tightened_link)
+  throw_as_aimed(tab)
+  match each("keep", "unpin", "pin", "start over") {
+    "unpin" => tab.click("Unpin")
+    "pin" => tab.click("Pin as ghost")
+    "start over" => clear(tab, "Start over")
+    else => expect ghost_line(tab) == tightened_ghost
+  }
+
+  before = (ghost_line(tab), throw_count(tab))
+  tab.reload()
+  expect (ghost_line(tab), throw_count(tab)) == before and shown_aim(tab) == ("18.501", "2.400")
+}
