@@ -22,10 +22,11 @@ type Move =
   | pin
   | unpin
   | nudge
+  | open_link
 
 // Throws come up most, so that the other moves have something to act on.
 const moves: List<Move> =
-  Move.all + [Move.throw, :throw, :throw, :replay, :choose_on_map, :pin, :nudge]
+  Move.all + [Move.throw, :throw, :throw, :replay, :choose_on_map, :pin, :nudge, :open_link]
 
 // With so few, the same aim is often thrown twice.
 const aims = [
@@ -37,8 +38,10 @@ const aims = [
 // A plain model of the page, which knows nothing of volleys or keys.
 data Model {
   couple: Couple = :twins,
+  first_couple: Couple = :twins,  // The one that the page's address opens on.
   throws: List<Dot> = [],
   surveyed: List<Int> = [0, 0, 0],
+  linked: List<Dot> = [],    // The dots that links added, which are counted as surveyed.
   is_dancing: Bool = false,  // The last throw's ending hasn't been told.
   ghosts: List<Dot?> = [none, none, none],
 }
@@ -116,7 +119,12 @@ fn make_move(move: Move, pick: Int, tab: BrowserTab, edit model: Model) {
       if model.surveyed[Int(model.couple)] == 0 { return }
       tab.click("Clear the surveys")
       tab.click("Clear")
-      model.surveyed[Int(model.couple)] = 0
+      cleared = model.couple
+      model.surveyed[Int(cleared)] = 0
+      model.linked.retain(dot => dot.couple != cleared)
+      if model.ghosts[Int(cleared)] is some(pinned) and not here.has(pinned) {
+        model.ghosts[Int(cleared)] = none
+      }
     }
     :start_over => {
       if told == 0 { return }
@@ -125,11 +133,26 @@ fn make_move(move: Move, pick: Int, tab: BrowserTab, edit model: Model) {
       erased = model.couple
       model.throws.retain(dot => dot.couple != erased)
       model.surveyed[Int(erased)] = 0
+      model.linked.retain(dot => dot.couple != erased)
       model.ghosts[Int(erased)] = none
     }
     :reload => {
       tab.reload()
-      model.couple = :twins
+      model.couple = model.first_couple
+    }
+    :open_link => {
+      (chosen, own, other) = (Couple.all[pick % 2], aims[pick / 2 % 3], aims[pick / 6 % 3])
+      tab.visit("/?throw={chosen.name}_{own.angle}_{own.speed}&ghost={other.angle}_{other.speed}")
+      model.couple = chosen
+      model.first_couple = chosen
+      if other != own {
+        dot = Dot.thrown(chosen, other)
+        model.ghosts[Int(chosen)] = dot
+        if not model.throws.has(dot) and not model.linked.has(dot) {
+          model.linked.push(dot)
+          model.surveyed[Int(chosen)] += 1
+        }
+      }
     }
     :pin => {
       if told == 0 { return }
