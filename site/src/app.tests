@@ -175,10 +175,15 @@ test "at any width, a nudge and its parting fit, the sky keeps its size, and the
   expect_room_for_all(tab, width)
 }
 
-test "the help explains ghosts, nudges and parting" {
+test "the help explains ghosts, nudges, parting and links" {
   tab = open_page()
   tab.click("How it works")
-  for words in ["Pin as ghost", "Aim up, Aim down, Faster and Slower", "over 5 AU from its ghost"] {
+  for words in [
+    "Pin as ghost",
+    "Aim up, Aim down, Faster and Slower",
+    "over 5 AU from its ghost",
+    "A link from Share this aim brings its ghost",
+  ] {
     expect tab.has_text(role(:dialog), words)
   }
 }

@@ -52,6 +52,11 @@ view Explanation() {
     "degrees or km/s. Two dances part in the first whole year that some star is over 5 AU from its "
     "ghost. You're told by the clock, and can slide back to watch it happen."
   </p>
+  <p>
+    "A link from Share this aim brings its ghost, unless that's at the very aim you're sharing. "
+    "Opening it pins that ghost in place of any other. If the map has no dot there, it gets one, "
+    "which counts as a survey's."
+  </p>
   <h3>"Small print"</h3>
   <p>
     "An AU is the distance from the Earth to the Sun, and an orbit's size is its semi-major axis. "
