@@ -46,6 +46,22 @@ pub fn pin() {
 // A ghost has to be a dot, so a map that has none at this aim gets one. It's saved as a survey's,
 // since the visitor didn't throw it.
 pub fn pin_from_link(couple: Couple, aim: Aim) {
+  // It pins this aim for this couple, and touches no other pin.
+  claim if succeeds { save_pin.calls.size == 1 }
+  claim before save_pin(for_couple, at_aim) { for_couple == couple and at_aim == aim }
+  claim forget_pin never called
+
+  // It adds that throw's one dot just if there's none, going by all that was saved.
+  claim before logbook.dot_at(_, _) { logbook.wait_until_loaded returned _ }
+  claim logbook.save.calls.size <= 1 and logbook.forget never called
+  claim if succeeds {
+    logbook.save called or logbook.dot_at(couple, aim) returned some(_)
+  }
+
+  claim before logbook.save(_, volley) {
+    logbook.dot_at(couple, aim) returned none and identical(volley.dots, [Dot.thrown(couple, aim)])
+  }
+
   // The pin doesn't wait, or it could replace one that the visitor has made since.
   save_pin(couple, aim)
   await logbook.wait_until_loaded()

@@ -2,8 +2,8 @@ import json
 import random
 import test_tabs { BrowserTab, becomes_true, css, wait }
 import ./helpers {
-  choose_couple, correction_notice, goals_met, listed_throws, map_color, on_map, open_page, shown_aim,
-  throw_and_skip, throw_count, type_aim, verdict,
+  choose_couple, correction_notice, goals_met, listed_throws, map_color, on_map, open_page,
+  shown_aim, throw_and_skip, throw_count, type_aim, verdict,
 }
 import ./rules/aim { Aim }
 import ./rules/encounter { Ending }

@@ -5,9 +5,24 @@ import router
 import widgets/toasts
 import ./game
 import ./ghost
+import ./logbook
 import ./rules/link { ghost_code, link_code, read_ghost_code, read_link_code }
 
 pub fn follow_link() {
+  // It pins the ghost that was read, for the link's own couple, and no other.
+  claim before ghost.save_pin(for_couple, at_aim) {
+    any read_link_code(_) returned some(linked) {
+      for_couple == linked.0 and read_ghost_code(linked.1, _) returned :at(at_aim)
+    }
+  }
+
+  claim after read_ghost_code(_, _) returned :at(_) { ghost.save_pin called }
+
+  // It starts no film, drops no ghost, and saves nothing as the visitor's own throw.
+  claim before game.show(scene) { scene.film is none }
+  claim ghost.forget_pin never called and logbook.forget never called
+  claim before logbook.save(_, volley) { volley.thrower is :survey }
+
   code = router.query("throw") else return
   (couple, aim) = read_link_code(code)
     else return toasts.show("That link doesn't describe a throw.", kind: :warning)
