@@ -20,7 +20,7 @@ It's written in Stet, whose pages are experimental. It has been tried only in Ch
 
 - **A rare near collision leaves the energy off for good.** The worst that's known is Odd couple at -5.489° and 6.778 km/s, whose orbit reads 8.1 AU between neighbors of 8.3. The arithmetic stays, since saved dots and shared links have to replay the same paths. The generated test of energy would fail if it drew such an aim, as about one in a million is.
 - **Two tabs don't share a survey.** Two that start at once on the same view throw the same aims, and together can take a map past 30,000 dots.
-- **If two tabs change one saved volley in the same instant, the later save wins.** A volley is one throw of yours, or 100 of a survey's. So a correction could undo another tab's, which the next replay makes again, or bring back a volley that the other tab was just erasing. The same goes for a couple's ghost.
+- **If two tabs change one saved volley in the same instant, the later save wins.** A volley is one throw of yours, or 100 of a survey's. So a correction could undo another tab's, which the next replay makes again, or bring back a volley that the other tab was just erasing. The same goes for a couple's ghost, and two tabs that open one link in the same instant may each add its ghost's dot.
 
 ## The rules that it keeps
 
@@ -39,7 +39,7 @@ The proofs about the page's state assume that Stet's experimental model of a pag
 
 **Every throw adds exactly one dot.** That includes a throw that's interrupted, a repeat of an earlier aim, and each throw of a survey. A link's ghost is thrown too, once, if its map has no dot at that aim.
 
-- Proved, of throwing: a throw saves one dot, which is the one for the couple and aim on show, and plays that dot's film. A replay hands the logbook no throw. A survey goes through its planned aims in order, each once, until it ends, is stopped or can't reach the other core. It saves each volley that comes back once. Nothing else in the page asks the logbook to add a dot.
+- Proved, of throwing: a throw saves one dot, which is the one for the couple and aim on show, and plays that dot's film. A replay hands the logbook no throw. A survey goes through its planned aims in order, each once, until it ends, is stopped or can't reach the other core. It saves each volley that comes back once. Nothing else in the page asks the logbook to add a dot, apart from a link's ghost, which is covered below.
 - Proved, of the map: a couple's list of dots has each of its saved dots as often as it was saved, apart from the one whose ending is still secret. The player's own list has none of a survey's. One more saved volley adds just its own dots.
 - Proved, of erasing: it empties that couple's map, or leaves just the player's own dots, and all of those. Other maps lose nothing, unless a saved volley has been edited by hand to mix couples.
 - Those proofs stop at `save` and `forget` in logbook.stet, and at the other core. They take it that storage adds, replaces or removes the one record that it's asked to, that nothing else in that file changes it, and that a random key is new.
@@ -65,7 +65,7 @@ The proofs about the page's state assume that Stet's experimental model of a pag
 
 **A ghost is a dot on its own couple's map.** A film can be pinned from its verdict on, in place of that couple's ghost. A link can pin one too. A reload keeps it. When clearing leaves no dot at its aim, it goes for good.
 
-- Proved: the ghost is a saved dot of its couple, at the aim that was pinned, and there's none if no dot is there. Pinning saves the couple and aim on show, and nothing else saves a pin. Only Unpin, or a check that finds no ghost for that couple, removes one. These proofs stop at `save_pin` and `forget_pin` in ghost.stet.
+- Proved: the ghost is a saved dot of its couple, at the aim that was pinned, and there's none if no dot is there. Pinning saves the couple and aim on show, and nothing else but opening a link saves a pin. Only Unpin, or a check that finds no ghost for that couple, removes one. These proofs stop at `save_pin` and `forget_pin` in ghost.stet.
 - Only tested: when pinning is offered, that clearing makes that check, and storage, through reloads, links, two tabs and a pin made as the page opens.
 
 **A ghost changes nothing, and shows its own encounter at the year on the clock.** Every film has the same paths, ending, pace and camera with it as without. Pinning adds no dot and wins no goal. The ghost's stars go at their own verdict, and their trails stay.
@@ -83,7 +83,11 @@ The proofs about the page's state assume that Stet's experimental model of a pag
 - Proved: at a verdict a nudge throws once, exactly one step from the film's aim, unless that would pass a limit. Otherwise it neither throws nor pins. It pins before it moves the aim.
 - Only tested: the sizes of the steps, that the couple stays the same, the fields, and which buttons are disabled.
 
-**Whoever opens a link and throws sees the same two dances as its sender, parting in the same year.** A link has the aim of its couple's ghost, unless that's the aim being shared. Opening it sets the couple and aim, and pins that ghost in place of any other. It starts no film, wins no goal, adds nothing to "Your latest throws", and changes no other couple's ghost. Your own ghost stays if the link has none, has one at its own aim, or has a ghost or a throw that can't be read. So every link from before there were ghosts in them opens as it did.
+**Whoever opens a link and throws sees the same two dances as its sender, parting in the same year.** A link has the aim of its couple's ghost, unless that's the aim being shared. Opening it sets the couple and aim, and pins that ghost in place of any other. It starts no film, wins no goal, adds nothing to "Your latest throws", and changes no other couple's ghost. Your own ghost stays if the link has none, has one at its own aim, or has a ghost or a throw that can't be read. So every older link opens as it did.
+
+- Proved, of a link's words: the ghost is left out just when there's none or it's at the link's own aim, and any other is read back exactly. A missing ghost, or one at the link's own aim, is never read as one to pin.
+- Proved, of opening: it pins the ghost that was read, for the link's couple, and saves or removes no other pin. It starts no film, erases no dot, and saves none as yours. Once the saved dots have been read back, it adds the one dot of the ghost's throw if the map has none at that aim, and otherwise nothing. These proofs stop at `save` and `save_pin` too.
+- Only tested: that the link has the couple, aim and ghost on show, that opening it sets that couple and aim, which ghosts can't be read, the notices, the address and reloads. Also the whole journey: a friend with nothing saved gets the same ghost, verdict and parting, and no goal before they throw.
 
 Gravity is only tested: against Kepler's third law, a plain Runge-Kutta model, the conservation of energy, and Burrau's problem, which is given finer steps than the page uses. A long tangle magnifies rounding, so it's repeatable but isn't the exact path that real stars would take. The drawings, the figures and what meets each goal are only tested.
 
