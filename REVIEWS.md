@@ -45,3 +45,48 @@ I saw each of these. They may be as you want them.
 6. **Should a ghost's verdict correct its dot?** With -6.544° at 18.207 km/s saved as undecided, open `?throw=twins_-6543_18207&ghost=-6544_18207`, throw and skip. The page says "Still together in year 26" beside "Ghost: Undecided", and Last dance stays met.
 7. **Should a slip of the hand lose the aim?** At a verdict, a swipe up the sky to scroll a phone throws a star. A double click on Aim again moved 18.500° at 2.400 km/s to 19.217° at 19.000.
 8. **Is the known limit about two tabs still fine?** Two that loaded one link together each added its ghost's dot, six times out of six.
+
+## 2027-01-09, a second look, at a4f1089
+
+I used the built site in Chromium, by mouse, keyboard and emulated touch, and had no real phone. The code is the same as in the review above, so its bug is still open.
+
+- **Verdicts:** 600,000 random aims in a throwaway C copy of the physics, each decided one followed well past its verdict. None proved false, and no orbit moved by over 1.5%.
+- **Replays:** every dot of one survey for each couple, 6,000 in all, ended on the page with its saved years and orbit. I also measured how large the camera shows each of those dances.
+- **Size:** three full maps opened in under a second and played at 60 frames a second. A throw took 40 ms after 2,000 of my own.
+- **Failures:** a survey on a slow or dropped connection, a save that fails and then recovers, a refused read, a refused clipboard, site data cleared while open, and a frozen tab. Also Back, with and without the browser's cached page.
+- **Screens:** a phone on its side, a small phone, a tablet, short and narrow windows, and high contrast.
+
+### Bug: in a few fast throws, the three stars shrink to one dot just as they meet
+
+**Input.** Open `?throw=uneven_702_16486`, which is one of Odd couple's first survey, and press Throw. This saves a picture of year 16:
+
+    stet eval site/src/app.stet <<'END'
+    tab = open_tab("/?throw=uneven_702_16486"); tab.click("Throw"); tab.click("Pause"); tab.type("Place in the encounter", "700"); tab.screenshot("meeting")
+    END
+
+**Right answer.** I can watch the three stars meet and part, as in other throws. SPEC.md says that the encounter plays out with glowing trails.
+
+**What it did.** The view pulls back just before they meet in year 13, until it shows the ring of 5,000 AU. For half of the film there's one motionless dot and no trail. Then the stars jump to thousands of AU apart, and it's Undecided. Pausing and rewinding show the same, and the slider's last notch goes from year 321 to 3,000.
+
+Twins at 7° and 17 km/s does it too, just after they meet. In 4 of the 6,000 surveyed throws, all three stars stay within 7 pixels for a second or more, in a window of 1,400 by 900.
+
+### Bug: on a phone, the notice that a link couldn't be copied can't be closed, and covers Throw
+
+**Input.** Use a touch screen of 390 by 844, in a browser that refuses to copy. I denied `clipboard-write` with DevTools' `Browser.setPermission`. Throw 18.5° at 2.4 km/s, skip, press Aim up, skip, and press "Share this aim".
+
+**Right answer.** The notice shows the whole link, and its × closes it, as it does when there's no ghost.
+
+**What it did.** The link spills out of the notice, and the × is off the screen, at 394 to 420 pixels. The notice never times out, and no tap or swipe moves it. It lies over Throw, so a tap there does nothing until the page is scrolled. Each press of Share adds another, and five cover half of the screen until a reload.
+
+The × is also out of reach at widths of 360 and 430, and with the phone on its side. At 360, the end of a longer link is cut off too.
+
+### For the owner to decide
+
+I saw each of these. They may be as you want them.
+
+1. **Should the page say when it couldn't read the saved dots?** I made the browser's database refuse to open as the page loaded. It showed 0 throws, no goals and no ghost, with no notice. It still lacked them after the database was back and had saved a new throw. A reload brought everything back.
+2. **Should a nudge from a survey's dot win Butterfly?** Its words are "Change who leaves with a nudge of 0.001." Replay a survey's dot at 18.5° and 2.4 km/s, skip, and press Aim up. Gold now leaves in place of you, but the goal isn't met, and nothing says that both throws have to be yours.
+3. **Should a double click on a dot replay it?** If the sky is partly scrolled away, the first click scrolls the page and the second lands elsewhere. At 1,280 by 560, scrolled to the bottom, my dot at -4° and 7 km/s played no film, and the speed became 11.387. The list and the goals can do the same at 940 by 950. This is by mouse, so mending the tap bug above may leave it.
+4. **Should the map work in high contrast?** With forced colors, the dots keep theirs, but the legend loses all of its swatches and the crosshair disappears.
+5. **Should a tablet scroll sideways?** On a touch screen of 1,024 by 768, four surveys of Odd couple widen the legend and the map past the screen's edge. It's 11 pixels on a full map.
+6. **Is the known limit about two surveys still fine?** They needn't start at once. With the second tab 0.8 seconds behind, 1,200 of the 4,000 dots repeated an aim.
