@@ -8,12 +8,12 @@ pub fn open_page(address: Str = "/") -> BrowserTab {
 }
 
 // A touch screen has larger text and controls.
-pub fn open_sized(width: Int, is_touch: Bool) -> BrowserTab {
+pub fn open_sized(width: Int, is_touch: Bool, height: Int = 740, address: Str = "/") -> BrowserTab {
   tab = open_blank_tab()
   if is_touch { tab.add_touch_screen() }
-  tab.visit("/")
+  tab.resize(width, height)
+  tab.visit(address)
   tab.set_frame_rate(5)
-  tab.resize(width, 740)
   tab
 }
 

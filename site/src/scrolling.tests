@@ -1,0 +1,92 @@
+import test_tabs { BrowserTab, css, role, wait }
+import ./helpers {
+  ghost_line, goals_met, listed_throws, map, on_map, open_sized, shown_aim, sky, throw_and_skip,
+  throw_count, verdict,
+}
+import ./rules/vector { Vector }
+
+with test_tabs
+
+const whole_page = css(".page")
+const first_listed = css(".throws li:first-child button")
+const red_goal = "Steal the red star: met. Watch it again"
+
+// A spot is counted from the top left corner of the page, so it doesn't change with scrolling.
+fn spot_in(tab: BrowserTab, target: Str, pixel: (F64, F64)) -> Vector {
+  (box, page) = (tab.bounding_box(target), tab.bounding_box(whole_page))
+  Vector { x: box.x + pixel.0 - page.x, y: box.y + pixel.1 - page.y }
+}
+
+fn dot_spot(tab: BrowserTab, degrees: F64, speed: F64) -> Vector {
+  spot_in(tab, map, on_map(tab, degrees, speed))
+}
+
+fn right_end(tab: BrowserTab, target: Str) -> Vector {
+  box = tab.bounding_box(target)
+  spot_in(tab, target, (box.width - 10.0, box.height / 2.0))
+}
+
+// Scrolls until a spot is this far from the top of the screen, or as near as it goes. Returns where
+// it is on the screen. The wheel is turned over the title, since it would zoom the map.
+fn scroll_until(tab: BrowserTab, spot: Vector, height: F64) -> Vector {
+  tab.hover(css("h1"))
+  tab.scroll_by(css("h1"), 0.0, spot.y + tab.bounding_box(whole_page).y - height)
+  spot + Vector { y: tab.bounding_box(whole_page).y }
+}
+
+// These press whatever is at a place on the screen.
+fn tap_at(tab: BrowserTab, place: Vector) {
+  tab.finger_down(whole_page, place.x, place.y - tab.bounding_box(whole_page).y)
+  tab.finger_up()
+}
+
+fn double_click_at(tab: BrowserTab, place: Vector) {
+  tab.point_at(whole_page, place.x, place.y - tab.bounding_box(whole_page).y)
+  tab.double_click(whole_page)
+}
+
+fn expect_film_from_start(tab: BrowserTab) {
+  expect tab.is_visible("Pause") and verdict(tab) == []
+  expect tab.texts(role(:timer)) == ["Year 0 of 3,000"] and tab.bounding_box(sky).y > -1.0
+}
+
+test "a tap on a survey's dot doesn't also press Throw" {
+  set_time_limit(120s)
+  tab = open_sized(390, true, height: 844)
+  tab.click("Survey")
+  wait(3s)
+  tap_at(tab, scroll_until(tab, dot_spot(tab, -4.0, 7.0), 670.0))
+  expect_film_from_start(tab)
+  tab.tap("Skip to the end")
+  expect throw_count(tab) == "2,000 throws" and goals_met(tab) == []
+  expect listed_throws(tab) == ["None yet. Each one will be here to watch again."]
+}
+
+test "a tap on the ghost's dot doesn't also unpin it" {
+  tab = open_sized(390, true, height: 844, address: "/?throw=twins_20000_15000&ghost=30000_3000")
+  wait(7s)
+  pinned = ghost_line(tab)
+  tap_at(tab, scroll_until(tab, dot_spot(tab, 30.0, 3.0), 734.0))
+  expect_film_from_start(tab)
+  expect shown_aim(tab) == ("30.000", "3.000")
+  tab.reload()
+  expect ghost_line(tab) == pinned and pinned.ends_with(" 30.000° at 3.000 km/s")
+}
+
+test "a double click on a dot, a listed throw or a met goal plays its film" {
+  chosen = each(map, first_listed, red_goal)
+  (width, height) = if chosen == map { (1280, 560) } else { (940, 950) }
+  tab = open_sized(width, false, height: height)
+  throw_and_skip(tab, "-4", "7")
+  double_click_at(
+    tab,
+    if chosen == map {
+      scroll_until(tab, dot_spot(tab, -4.0, 7.0), 0.0)
+    } else {
+      scroll_until(tab, right_end(tab, chosen), 860.0)
+    },
+  )
+
+  expect_film_from_start(tab)
+  expect shown_aim(tab) == ("-4.000", "7.000") and throw_count(tab) == "1 throw"
+}
