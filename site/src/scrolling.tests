@@ -1,7 +1,7 @@
 import test_tabs { BrowserTab, css, role, wait }
 import ./helpers {
-  ghost_line, goals_met, listed_throws, map, on_map, open_sized, shown_aim, sky, throw_and_skip,
-  throw_count, verdict,
+  ghost_line, goals_met, listed_throws, map, on_map, open_sized, red_ghost, shown_aim, sky,
+  throw_and_pin, throw_and_skip, throw_count, verdict,
 }
 import ./rules/vector { Vector }
 
@@ -38,6 +38,12 @@ fn scroll_until(tab: BrowserTab, spot: Vector, height: F64) -> Vector {
 fn tap_at(tab: BrowserTab, place: Vector) {
   tab.finger_down(whole_page, place.x, place.y - tab.bounding_box(whole_page).y)
   tab.finger_up()
+}
+
+fn click_at(tab: BrowserTab, place: Vector) {
+  tab.point_at(whole_page, place.x, place.y - tab.bounding_box(whole_page).y)
+  tab.pointer_down()
+  tab.pointer_up()
 }
 
 fn double_click_at(tab: BrowserTab, place: Vector) {
@@ -89,4 +95,98 @@ test "a double click on a dot, a listed throw or a met goal plays its film" {
 
   expect_film_from_start(tab)
   expect shown_aim(tab) == ("-4.000", "7.000") and throw_count(tab) == "1 throw"
+}
+
+type Gesture = tap | double_tap | double_click | slow_double_click
+
+// A hand never comes back to quite the same place.
+fn make(gesture: Gesture, tab: BrowserTab, place: Vector) {
+  match gesture {
+    :tap => tap_at(tab, place)
+    :double_tap => {
+      tap_at(tab, place)
+      tap_at(tab, place + Vector { x: -14.0, y: -8.0 })
+    }
+    :double_click => double_click_at(tab, place)
+    :slow_double_click => {
+      click_at(tab, place)
+      wait(450ms)
+      click_at(tab, place + Vector { x: -2.0 })
+    }
+  }
+}
+
+// The heights on the screen that a spot can be scrolled to, this far apart.
+fn heights_for(tab: BrowserTab, spot: Vector, screen_height: Int, step: Int) -> List<F64> {
+  highest = max(scroll_until(tab, spot, 0.0).y, 20.0).ceil().to_int_clamped()
+  lowest = min(spot.y.to_int_clamped(), screen_height - 5)
+  expect highest <= lowest
+  List.filled_by((lowest - highest) / step + 1, i => F64(lowest - i * step))
+}
+
+// All that a player has, and every setting that a stray press could change.
+fn belongings(tab: BrowserTab) -> List<Text> {
+  (degrees, speed) = shown_aim(tab)
+  tab.texts(css("#throw-count, .throws li, .met strong, .pinned p, [aria-selected=true]"))
+    + [degrees, speed, tab.value("Step"), "{tab.count(css("[aria-pressed=true], dialog"))}"]
+}
+
+// The film is just starting, however far the last one had got.
+fn expect_replay(tab: BrowserTab) {
+  expect tab.is_visible("Pause") and verdict(tab) == [] and tab.bounding_box(sky).y > -1.0
+  expect tab.value("Place in the encounter").to_int() is some(place) and place < 100
+}
+
+fn expect_only_replays(tab: BrowserTab, spot: Vector, gesture: Gesture, heights: [F64]) {
+  before = belongings(tab)
+  for height in heights {
+    make(gesture, tab, scroll_until(tab, spot, height))
+    expect_replay(tab)
+    tab.click("Skip to the end")
+    expect (height, belongings(tab)) == (height, before)
+  }
+}
+
+test "at any height on a touch screen, a tap on a dot replays it and does nothing else" {
+  set_time_limit(180s)
+  (width, height) = each((390, 844), (360, 640), (820, 1100))
+  tab = open_sized(width, true, height: height)
+  throw_and_pin(tab, "-4", "7")
+  spot = dot_spot(tab, -4.0, 7.0)
+  expect_only_replays(tab, spot, :tap, heights_for(tab, spot, height, 20))
+  expect shown_aim(tab) == ("-4.000", "7.000") and throw_count(tab) == "1 throw"
+  expect ghost_line(tab) == red_ghost
+}
+
+// On the tallest screen, nothing has to scroll.
+test "however the page is scrolled, pressing a dot, a listed throw or a goal twice only replays it" {
+  set_time_limit(180s)
+  (width, height, gesture) = each(
+    (390, 844, Gesture.double_tap),
+    (820, 1800, Gesture.double_tap),
+    (1280, 560, Gesture.double_click),
+    (940, 950, Gesture.double_click),
+    (600, 700, Gesture.slow_double_click),
+  )
+
+  tab = open_sized(width, gesture is :double_tap, height: height)
+  throw_and_pin(tab, "-4", "7")
+  for spot in [dot_spot(tab, -4.0, 7.0), right_end(tab, first_listed), right_end(tab, red_goal)] {
+    expect_only_replays(tab, spot, gesture, heights_for(tab, spot, height, 45))
+  }
+}
+
+test "a double click on Throw or a nudge presses nothing else as the sky comes into view" {
+  set_time_limit(180s)
+  (button, aim) = each(("Throw", ("-4.000", "7.000")), ("Faster", ("-4.000", "7.001")))
+  tab = open_sized(390, false, height: 844)
+  throw_and_pin(tab, "-4", "7")
+  spot = right_end(tab, button)
+  for height in heights_for(tab, spot, 844, 60) {
+    double_click_at(tab, scroll_until(tab, spot, height))
+    expect_replay(tab)
+    expect shown_aim(tab) == aim and ghost_line(tab) == red_ghost
+    tab.click(red_goal)
+    tab.click("Skip to the end")
+  }
 }
