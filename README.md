@@ -29,7 +29,7 @@ Below, a *film* is an encounter as it's played on the page, and its *verdict* is
 All of the proofs have these limits:
 
 - They assume that Stet's experimental model of a page is right. None says that a call returns, or what's drawn or worded.
-- None says which action a click, tap or key sets off. That's only tested, and REVIEWS.md has a bug there: on a phone, tapping a dot can also throw a star or unpin the ghost.
+- None says which action a click, tap or key sets off. That's only tested.
 - They stop where the browser's storage is asked to save or remove a dot or a ghost. They assume that it does just that, that nothing else changes it, and that a random key is new. Storage is only tested, through reloads, links, two tabs, a full disk, and moves made as the page opens.
 
 **A pair is declared only when its two stars are bound and the third is clearly escaping.** Bound means that their orbit's energy is negative. The pair's *reach* is twice its orbit's size (the semi-major axis). The third star has to be over 60 AU away, over three reaches away, and receding faster than the escape speed from one reach nearer.
@@ -68,6 +68,13 @@ The numbers are briefly wrong in the middle of a near collision. So in a *close 
 
 - Proved: a search among some dots finds the nearest one that's in view and near enough.
 - Only tested: that a click searches at the right place and replays what it finds, including the blank ring.
+
+**Choosing a dot to watch replays it, and does nothing else.** That goes for a tap, a click or a double click on a dot, a listed throw or a met goal, however the page is scrolled. It never adds a throw, wins a goal or changes the ghost, though a film that's watched to its verdict still corrects an outdated dot, as below.
+
+The sky comes into view at once. If that moves the page, presses within 32 pixels of the pointer do nothing for half a second, or until you press a key or somewhere else. Throw and the nudges do the same.
+
+- Proved: replaying adds no throw of yours.
+- Only tested: that the rest of a tap or a double click presses nothing, at heights all the way down several screens.
 
 **A goal goes to the first throw of yours that met it.**
 

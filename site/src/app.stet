@@ -10,6 +10,7 @@ import ./ghost
 import ./keys
 import ./logbook
 import ./nudging
+import ./scrolling
 import ./sharing
 import ./surveyor
 import ./views/controls { Controls }
@@ -19,6 +20,7 @@ import ./views/help { Help }
 import ./views/map { AimMap }
 import ./views/nudges { Nudges }
 import ./views/pinned { Pinned }
+import ./views/shield { Shield }
 import ./views/stage { Stage }
 import ./views/throws { Throws }
 import ./sling
@@ -50,7 +52,14 @@ claim never uses game.throw except [game.throw_from_fields, sling.release, nudgi
 task open_link { await sharing.follow_link() }
 
 view Page() {
-  <div class="page dark" on.keydown={keys.press(event)}>
+  <div
+    class="page dark"
+    on.keydown={
+      scrolling.note_key()
+      keys.press(event)
+    }
+    on.pointerdown={scrolling.note_press(event)}
+  >
     <header>
       <h1>"Cutting In on Stars"</h1>
       <CoupleTabs/>
@@ -77,6 +86,7 @@ view Page() {
         <Goals/>
       </tabs.Panel>
     </main>
+    <Shield/>
     <dialog.ConfirmDialog/>
     <toasts.ToastList/>
     <tooltips.Tooltips/>

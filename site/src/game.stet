@@ -8,6 +8,7 @@ import ./rules/encounter { Ending }
 import ./rules/fields { Field, Fields, read_number }
 import ./rules/goals { Goal }
 import ./rules/scene { Scene }
+import ./scrolling
 
 // The first aim leads to a good long tangle, which ends with the gold star stolen.
 var scene = Scene.aiming(:twins, Aim { angle: -14_000, speed: 2500 })
@@ -88,7 +89,7 @@ pub fn replay(dot: Dot) {
   claim @scene.couple == dot.couple and @scene.aim == dot.aim
   claim @scene.film is not none and @seconds == 0.0 and @is_playing
 
-  Window.scroll_into_view("sky")  // On a phone, the dot that was chosen may be far below it.
+  scrolling.bring_into_view("sky")  // On a phone, the dot that was chosen may be far below it.
   @fields = Fields()
   show(Scene.replaying(dot))
 }

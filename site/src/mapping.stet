@@ -9,6 +9,7 @@ import ./rules/vector { Vector }
 
 pub var zoom = Zoom()
 var pointers = gestures.Pointers.new()
+var taps = gestures.Taps.new()
 
 // Where a mouse is resting, and how near a dot has to be to count as under it.
 data Probe { place: Vector, reach: F64 }
@@ -49,7 +50,10 @@ pub fn move(event: PointerEvent) {
 }
 
 pub fn lift(event: PointerEvent) {
-  if @pointers.lift(event) { choose(probe_of(event)) }
+  if not @pointers.lift(event) { return }
+
+  // The second half of a double tap may miss the dot whose film the first half started.
+  if not (@taps.is_double(event) and game.is_playing) { choose(probe_of(event)) }
 }
 
 pub fn cancel(event: PointerEvent) { @pointers.cancel(event) }

@@ -190,3 +190,18 @@ test "a double click on Throw or a nudge presses nothing else as the sky comes i
     tab.click("Skip to the end")
   }
 }
+
+test "what has come under the pointer can be pressed after half a second, or after another press" {
+  tab = open_sized(390, true, height: 844)
+  throw_and_skip(tab, "-4", "7")
+  place = scroll_until(tab, dot_spot(tab, -4.0, 7.0), 670.0)
+  tap_at(tab, place)
+  match each("wait", "tap", "key") {
+    "wait" => wait(510ms)
+    "tap" => tab.tap("Pause")
+    else => tab.press("p")
+  }
+
+  tap_at(tab, place)
+  expect throw_count(tab) == "2 throws"
+}
