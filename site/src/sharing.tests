@@ -1,9 +1,9 @@
 import json
-import test_tabs { BrowserTab, css, open_tab, role, wait }
+import test_tabs { BoundingBox, BrowserTab, css, open_tab, role, wait }
 import ./helpers {
   choose_couple, clear, click_map, no_ghost, on_map, ghost_line, goals_met, gold_ghost,
-  listed_throws, open_page, red_ghost, shown_aim, standing, throw_and_pin, throw_and_skip,
-  throw_count, type_aim, verdict,
+  listed_throws, open_page, open_sized, red_ghost, shown_aim, standing, throw_and_pin,
+  throw_and_skip, throw_count, type_aim, verdict,
 }
 import ./rules/aim { Aim }
 import ./rules/dots { Dot, Volley }
@@ -249,4 +249,32 @@ test "a reload doesn't undo what I've done with a link's ghost" {
   before = (ghost_line(tab), throw_count(tab))
   tab.reload()
   expect (ghost_line(tab), throw_count(tab)) == before and shown_aim(tab) == ("18.501", "2.400")
+}
+
+fn is_inside(part: BoundingBox, whole: BoundingBox) -> Bool {
+  whole.x <= part.x
+    and part.x + part.width <= whole.x + whole.width
+    and whole.y <= part.y
+    and part.y + part.height <= whole.y + whole.height
+}
+
+fn screen_of(width: Int, height: Int) -> BoundingBox {
+  BoundingBox { x: 0.0, y: 0.0, width: F64(width), height: F64(height) }
+}
+
+const notice = css(".toast")
+
+test "on a phone, one tap on Throw plays a link while its notice is on show" {
+  set_time_limit(120s)
+  (width, height) = each((320, 640), (360, 640), (390, 740), (390, 844), (430, 932))
+  (link, parting) = each((tightened_link, "Parted in year 291"), ("/?throw=twins_18501_2400", ""))
+  tab = open_sized(width, true, height: height, address: link)
+  wait(1s)
+  button = tab.bounding_box("Throw")
+  expect is_inside(button, screen_of(width, height))
+  expect not button.overlaps(tab.bounding_box(notice))
+  tab.tap("Throw")
+  tab.tap("Skip to the end")
+  expect verdict(tab)[1] == "Gold escapes after 306 years. You and red share an orbit of 5.1 AU."
+  expect standing(tab) == parting
 }
