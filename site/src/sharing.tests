@@ -6,7 +6,10 @@ import ./helpers {
   throw_and_skip, throw_count, type_aim, verdict,
 }
 import ./rules/aim { Aim }
+import ./rules/camera { Camera, aiming_region }
+import ./rules/couple { Couple }
 import ./rules/dots { Dot, Volley }
+import ./rules/sky { Star }
 
 with test_tabs
 
@@ -277,4 +280,35 @@ test "on a phone, one tap on Throw plays a link while its notice is on show" {
   tab.tap("Skip to the end")
   expect verdict(tab)[1] == "Gold escapes after 306 years. You and red share an orbit of 5.1 AU."
   expect standing(tab) == parting
+}
+
+// Each star, with the nearest part of its glow, as it stands before a throw.
+fn star_boxes(tab: BrowserTab, couple: Couple) -> List<BoundingBox> {
+  box = tab.bounding_box(helpers.sky)
+  camera = Camera.showing(aiming_region, box.width, box.height)
+  launch = couple.launch(Aim { angle: 0, speed: 5000 })
+  Star.all.map(star => {
+    pixel = camera.pixel_of(launch.body(star).position)
+    expect tab.color_at(helpers.sky, pixel.x, pixel.y).a == 255
+    BoundingBox { x: box.x + pixel.x - 15.0, y: box.y + pixel.y - 15.0, width: 30.0, height: 30.0 }
+  })
+}
+
+test "on any upright phone, any link shows its stars, its notice and Throw, clear of each other" {
+  set_time_limit(180s)
+  (width, height) = (each(320, 375, 430), each(640, 740, 830, 932))
+  tab = open_sized(width, true, height: height)
+  for (couple, ending) in [
+    (Couple.twins, ""),
+    (Couple.uneven, "&ghost=30000_3000"),
+    (Couple.oval, "&ghost=x"),
+  ] {
+    tab.visit("/?throw={couple.name}_0_5000{ending}")
+    wait(1s)
+    parts = [tab.bounding_box("Throw"), tab.bounding_box(notice)]
+    for i, part in parts + star_boxes(tab, couple) {
+      expect is_inside(part, screen_of(width, height))
+      expect not parts[..min(i, 2)].any(other => other.overlaps(part))
+    }
+  }
 }
