@@ -64,4 +64,8 @@ body { background: none; }
 }
 
 @media (max-width: 36rem) { :root { --playback-strip: 2.75rem; } }
+
+/* Stet's own notice that nothing could be saved would lie over a link's Throw. */
+@media (max-width: 36rem) and (orientation: portrait) { #notices { top: 0.25rem; bottom: auto; } }
+
 @media (max-width: 24rem) { .page [role="tab"] { font-size: 0.85rem; } }

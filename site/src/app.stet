@@ -88,7 +88,7 @@ view Page() {
     </main>
     <Shield/>
     <dialog.ConfirmDialog/>
-    <toasts.ToastList/>
+    <toasts.ToastList style.margin-bottom="{sharing.notice_lift}px"/>
     <tooltips.Tooltips/>
   </div>
 }

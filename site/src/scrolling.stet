@@ -25,9 +25,9 @@ pub fn note_key() {
   lower_shield()
 }
 
-pub fn bring_into_view(id: Str) {
+pub fn bring_into_view(id: Str, block: ScrollLogicalPosition = :nearest) {
   before = (scroll_offset(), pinch_offset())
-  document.get_element_by_id(id)?.scroll_into_view(block: :nearest, inline: :nearest)
+  document.get_element_by_id(id)?.scroll_into_view(block: block, inline: :nearest)
   if (scroll_offset(), pinch_offset()) != before {
     @shield = @pointer.map(place => place + pinch_offset() - before.1)
   }

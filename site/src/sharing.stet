@@ -1,12 +1,17 @@
 // Links to a throw. Opening one only sets the aim and pins any ghost, so the throw is still the
 // visitor's to make.
 import browser
+import page
 import router
 import widgets/toasts
 import ./game
 import ./ghost
 import ./logbook
 import ./rules/link { ghost_code, link_code, read_ghost_code, read_link_code }
+import ./scrolling
+
+// How many pixels above their usual place the notices are held.
+pub var notice_lift = 0.0
 
 pub fn follow_link() {
   // It pins the ghost that was read, for the link's own couple, and no other.
@@ -29,6 +34,7 @@ pub fn follow_link() {
 
   game.set_couple(couple)
   game.set_aim(aim)
+  uncover_throw()
   match read_ghost_code(aim, router.query("ghost")) {
     :absent => toasts.show("Someone has lined up this throw for you. Press Throw to see it.")
     :unreadable => toasts.show("That link's ghost couldn't be read.", kind: :warning)
@@ -40,6 +46,22 @@ pub fn follow_link() {
       router.replace("?throw={code}")
     }
   }
+}
+
+// On an upright phone, Throw is below the screen or just where notices go. So it's scrolled into
+// view, and the link's notice is held above it.
+action uncover_throw() {
+  skip if running
+
+  if not Window.matches_media("(max-width: 36rem) and (orientation: portrait)") { return }
+  _ = await Window.next_frame()  // By then, a reload has put the page back where it was.
+  scrolling.bring_into_view("throw", block: :end)
+  button = page.rect("#throw") else panic("Throw is always drawn")
+  @notice_lift = F64(Window.size().1) - button.y
+
+  // That's the oldest, so this waits for it to go.
+  await Window.wait_for_match(".toast:last-child")
+  @notice_lift = 0.0
 }
 
 pub action copy_link() {

@@ -272,7 +272,6 @@ test "on a phone, one tap on Throw plays a link while its notice is on show" {
   (width, height) = each((320, 640), (360, 640), (390, 740), (390, 844), (430, 932))
   (link, parting) = each((tightened_link, "Parted in year 291"), ("/?throw=twins_18501_2400", ""))
   tab = open_sized(width, true, height: height, address: link)
-  wait(1s)
   button = tab.bounding_box("Throw")
   expect is_inside(button, screen_of(width, height))
   expect not button.overlaps(tab.bounding_box(notice))
@@ -310,5 +309,37 @@ test "on any upright phone, any link shows its stars, its notice and Throw, clea
       expect is_inside(part, screen_of(width, height))
       expect not parts[..min(i, 2)].any(other => other.overlaps(part))
     }
+  }
+}
+
+test "a link's notice stays clear of Throw until it goes, and later ones are back at the foot" {
+  tab = open_sized(390, true, height: 844, address: tightened_link)
+  wait(2s)
+  tab.tap("Share this aim")
+  wait(1s)
+  expect tab.count(notice) == 2
+  expect not tab.bounding_box(css(".toasts")).overlaps(tab.bounding_box("Throw"))
+  wait(3s)
+  box = tab.bounding_box(notice)
+  expect box.y + box.height == 844.0 - 16.0
+}
+
+test "a link doesn't scroll a window that isn't an upright phone's" {
+  (width, height) = each((844, 390), (1280, 500))
+  tab = open_sized(width, true, height: height, address: tightened_link)
+  wait(1s)
+  expect tab.bounding_box(css(".page")).y == 0.0
+}
+
+test "a phone's link shows Throw after a reload from far down the page, with storage full" {
+  tab = open_sized(390, true, height: 640, address: "/?throw=twins_0_5000")
+  tab.focus("Zoom in")
+  tab.set_storage_full(true)
+  if each(true, false) { tab.reload() } else { tab.visit(tightened_link) }
+  wait(1s)
+  (button, covers) = (tab.bounding_box("Throw"), tab.bounding_boxes(css(".toast, #notices p")))
+  expect covers.all(cover => is_inside(cover, screen_of(390, 640)))
+  for part in star_boxes(tab, :twins) + [button] {
+    expect is_inside(part, screen_of(390, 640)) and not covers.any(cover => cover.overlaps(part))
   }
 }

@@ -7,7 +7,7 @@ pub view Controls() {
   <form class="controls" novalidate on.submit={game.throw_from_fields()}>
     <Dial field={:angle}/>
     <Dial field={:speed}/>
-    <button class="primary throw"><Icon name={icons.sparkle}/>"Throw"</button>
+    <button id="throw" class="primary throw"><Icon name={icons.sparkle}/>"Throw"</button>
   </form>
 }
 
