@@ -71,3 +71,47 @@ test "a star's place in a year is where its film draws it as the clock comes to 
     }
   }
 }
+
+// In a window of 1,280 by 800 the sky is taller than this, even on a touch screen, which makes it
+// fewer AU wide.
+fn sky_width_at(seconds: F64, film: Film) -> F64 {
+  camera = Camera.showing(film.region_at(seconds), 754.0, 360.0)
+  camera.width / camera.pixels_per_au
+}
+
+// The time of each picture that a screen shows, at 60 a second.
+fn moments(film: Film) -> List<F64> {
+  List.filled_by((film.seconds() * 60.0).to_int_clamped() + 1, i => F64(i) / 60.0)
+}
+
+fn is_meeting(sky: Sky) -> Bool {
+  Star.all.all(third => {
+    (a, b) = sky.others(third)
+    a.position.distance_to(b.position) <= 30.0
+  })
+}
+
+fn widest_meeting(film: Film) -> F64 {
+  meetings =
+    film.frames.filter(frame => frame.seconds <= film.verdict_seconds and is_meeting(frame.sky))
+  meetings.map(frame => sky_width_at(frame.seconds, film)).max() else 0.0
+}
+
+test "stars that fly apart for the rest of the clock are seen to meet, and then to leave" {
+  (couple, angle, speed) = each((Couple.uneven, 702, 16_486), (Couple.twins, 7000, 17_000))
+  film = Film(Encounter(couple, Aim { angle, speed }))
+  meeting = moments(film).filter(seconds => 10.0 <= film.exact_year_at(seconds) <= 16.0)
+  expect meeting.size >= 10 and meeting.all(seconds => sky_width_at(seconds, film) <= 500.0)
+  expect film.exact_year_at(film.verdict_seconds - 1.0) >= 30.0
+  expect film.ending == Ending { outcome: :undecided, years: 3000 }
+}
+
+test "a meeting is seen from near by, though the verdict comes far away" {
+  (couple, angle, speed, ending) = each(
+    (Couple.uneven, -4097, 16_864, Ending { outcome: :pair(:red), years: 485, orbit_size: 262.1 }),
+    (Couple.oval, 7557, 18_102, Ending { outcome: :pair(:blue), years: 1008, orbit_size: 423.5 }),
+  )
+
+  film = Film(Encounter(couple, Aim { angle, speed }))
+  expect 0.0 < widest_meeting(film) <= 500.0 and film.ending == ending
+}

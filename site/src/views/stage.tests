@@ -2,6 +2,7 @@ import test_tabs { BrowserTab, TestColor, open_tab, role, wait }
 import ../helpers { open_page, throw_and_pin, throw_and_skip, type_aim, verdict }
 import ../rules/aim { Aim }
 import ../rules/camera { Camera }
+import ../rules/couple { Couple }
 import ../rules/encounter { Encounter }
 import ../rules/film { Film }
 import ../rules/sky { Star }
@@ -167,4 +168,26 @@ test "a film keeps its pace and its camera with a ghost, and pinning or unpinnin
 
 fn moment(tab: BrowserTab) -> (List<Text>, Text, List<Text>) {
   (tab.texts(role(:timer)), tab.value("Place in the encounter"), verdict(tab))
+}
+
+test "in a fast throw, the stars are drawn apart as they meet, with their trails" {
+  (couple, angle, speed) = each((Couple.uneven, 702, 16_486), (Couple.twins, 7000, 17_000))
+  film = Film(Encounter(couple, Aim { angle, speed }))
+  tab = open_page("/?throw={couple.name}_{angle}_{speed}")
+  tab.click("Throw")
+  tab.click("Pause")
+  for year in [10.0, 13.0, 16.0] {
+    seconds = slide_to(year, tab, film)
+    camera = camera_at(seconds, tab, film)
+    expect camera.width / camera.pixels_per_au <= 500.0
+    for star in Star.all {
+      pixel = camera.pixel_of(film.position_at(seconds, star))
+      expect tab.color_at(helpers.sky, pixel.x, pixel.y).a == 255
+    }
+
+    expect star_for(color_near(tab, camera.pixel_of(film.position_in(2.0, :blue)))) == :blue
+  }
+
+  tab.click("Skip to the end")
+  expect verdict(tab).first() == "Undecided" and tab.texts(role(:timer)) == ["Year 3,000 of 3,000"]
 }
