@@ -74,9 +74,15 @@ test "a star's place in a year is where its film draws it as the clock comes to 
 
 // In a window of 1,280 by 800 the sky is taller than this, even on a touch screen, which makes it
 // fewer AU wide.
-fn sky_width_at(seconds: F64, film: Film) -> F64 {
-  camera = Camera.showing(film.region_at(seconds), 754.0, 360.0)
-  camera.width / camera.pixels_per_au
+fn camera_at(seconds: F64, film: Film) -> Camera {
+  Camera.showing(film.region_at(seconds), 754.0, 360.0)
+}
+
+fn sky_width_at(seconds: F64, film: Film) -> F64 { 754.0 / camera_at(seconds, film).pixels_per_au }
+
+fn is_in_sight(point: Vector, camera: Camera) -> Bool {
+  pixel = camera.pixel_of(point)
+  10.0 < pixel.x < camera.width - 10.0 and 10.0 < pixel.y < camera.height - 10.0
 }
 
 // The time of each picture that a screen shows, at 60 a second.
@@ -92,8 +98,9 @@ fn is_meeting(sky: Sky) -> Bool {
 }
 
 fn widest_meeting(film: Film) -> F64 {
-  meetings =
-    film.frames.filter(frame => frame.seconds <= film.verdict_seconds and is_meeting(frame.sky))
+  meetings = film.frames.filter(
+    frame => frame.sky.years <= min(film.verdict_year, 2900.0) and is_meeting(frame.sky)
+  )
   meetings.map(frame => sky_width_at(frame.seconds, film)).max() else 0.0
 }
 
@@ -114,4 +121,40 @@ test "a meeting is seen from near by, though the verdict comes far away" {
 
   film = Film(Encounter(couple, Aim { angle, speed }))
   expect 0.0 < widest_meeting(film) <= 500.0 and film.ending == ending
+}
+
+fn expect_good_camera_work(film: Film) {
+  expect widest_meeting(film) <= 500.0
+
+  var last = camera_at(0.0, film)
+  for seconds in moments(film) + [film.seconds()] {
+    // From one picture to the next, the view grows, shrinks and slides only a little.
+    camera = camera_at(seconds, film)
+    expect 0.9 < camera.pixels_per_au / last.pixels_per_au < 1.1
+    expect camera.center.distance_to(last.center) * camera.pixels_per_au < 15.0
+    expect Star.all.all(star => is_in_sight(film.position_at(seconds, star), camera))
+    last = camera
+  }
+
+  for frame in film.frames {
+    expect Star.all.all(star => is_in_sight(frame.sky.body(star).position, last))
+  }
+}
+
+test "the camera is near at every meeting, glides, and ends on every trail" (
+  couple: Couple,
+  aim: Aim,
+) {
+  set_time_limit(120s)
+  expect_good_camera_work(Film(Encounter(couple, aim)))
+}
+
+// Few generated aims tangle for long, or only just part the stars.
+test "the camera does as well for aims that are spread over the middle of the map" {
+  set_time_limit(120s)
+  couple = each(Couple.twins, Couple.uneven, Couple.oval)
+  for i in 0..300 {
+    aim = Aim { angle: i * 7549 % 30_000 - 15_000, speed: 19_000 - i * 60 }
+    expect_good_camera_work(Film(Encounter(couple, aim)))
+  }
 }

@@ -1,5 +1,5 @@
 import test_tabs { BrowserTab, TestColor, open_tab, role, wait }
-import ../helpers { open_page, throw_and_pin, throw_and_skip, type_aim, verdict }
+import ../helpers { open_page, open_sized, throw_and_pin, throw_and_skip, type_aim, verdict }
 import ../rules/aim { Aim }
 import ../rules/camera { Camera }
 import ../rules/couple { Couple }
@@ -190,4 +190,10 @@ test "in a fast throw, the stars are drawn apart as they meet, with their trails
 
   tab.click("Skip to the end")
   expect verdict(tab).first() == "Undecided" and tab.texts(role(:timer)) == ["Year 3,000 of 3,000"]
+}
+
+// The tests of the camera, in film.tests, take this for granted.
+test "in a window of 1,280 by 800, the sky is at most 754 pixels wide and at least 360 high" {
+  box = open_sized(1280, each(false, true), height: 800).bounding_box(helpers.sky)
+  expect box.width <= 754.0 and box.height >= 360.0
 }
