@@ -64,6 +64,10 @@ The numbers are briefly wrong in the middle of a near collision. So in a *close 
 - Only tested: that a film runs forward and glides rightly between steps, and that a dot is read back just as it was saved.
 - Only tested: that surveys, which run as Wasm, agree with replays, which don't. For each couple, every color in a whole survey is compared with a single throw's. The ten longest that were decided are also replayed on the page, and their figures compared.
 
+**The camera is near whenever the stars meet.** Until the verdict or year 2,900, while all three are within 30 AU of each other, the sky is at most 500 AU wide in a window of 1,280 by 800. The stars stay in sight, the view glides, and a film ends by showing every trail. For that, the stars take at least 0.6 seconds to get twice as far apart, or twice as near, beyond 30 AU.
+
+- Only tested, on generated aims. The pace and the camera can't change a path or an ending, since a film is proved to show its encounter's steps.
+
 **A click on the map chooses a dot that's near it.** The blank ring of a throw that's still dancing comes first, then your own dots, and then a survey's. So one of yours can be chosen though a survey's is nearer.
 
 - Proved: a search among some dots finds the nearest one that's in view and near enough.

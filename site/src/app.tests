@@ -24,7 +24,7 @@ test "an encounter that outlasts the clock is undecided" {
   tab = open_page()
   type_aim(tab, "-24", "2")
   tab.click("Throw")
-  wait(10s)
+  wait(12s)
   expect verdict(tab)
     == ["Undecided", "The clock ran out at 3,000 years, and no ending was certain yet."]
   expect tab.texts(role(:timer)) == ["Year 3,000 of 3,000"]

@@ -16,12 +16,19 @@ pub type Film {
   pub readonly verdict_year: F64,  // Unlike the ending's years, it isn't rounded.
   shots: List<Region> = [],  // What the camera looks at, for each `shot_seconds` of the film.
   whole_dance: Region = aiming_region,
+  closing_seconds: F64 = longest_closing,  // How long the camera takes to pull back to that.
 }
   claim @frames.size > 0
 
 const steps_per_second = 40.0
 const shot_seconds = 0.6
 const closest_view = 16.0
+const longest_closing = 1.8
+
+// The stars are meeting while they're all within this many AU of each other. The camera stays near
+// for that until this year, which leaves an undecided film the time to pull back.
+const meeting_spread = 30.0
+const last_close_year = 2900.0
 
 pub fn Film.new(encounter: Encounter) -> Film {
   spec verdict = encounter.earlier.size
@@ -59,6 +66,7 @@ pub fn Film.new(encounter: Encounter) -> Film {
   })
 
   film.whole_dance = film.region_between(0.0, film.seconds())
+  film.closing_seconds = min(longest_closing, film.seconds() - film.last_meeting_seconds())
   film
 }
 
@@ -72,7 +80,15 @@ fn add_frame(edit frames: List<Frame>, sky: Sky) {
 fn pause_after(frame: Frame, next: Sky) -> F64 {
   weight = 0.6 + min(next.years - frame.sky.years, 1.0) * 1.3
   hurry = max(1.0, spread(next) / 60.0).powi(2) * (1.0 + frame.seconds / 15.0)
-  weight / (steps_per_second * hurry)
+  max(weight / (steps_per_second * hurry), least_pause(frame.sky, next))
+}
+
+// The camera looks a few shots ahead and behind. So however the film hurries, the stars take a
+// whole shot to get twice as far apart or twice as near, and a meeting never shares one with a far
+// flight.
+fn least_pause(sky: Sky, next: Sky) -> F64 {
+  growth = max(spread(next), meeting_spread) / max(spread(sky), meeting_spread)
+  growth.log2().abs() * shot_seconds
 }
 
 fn spread(sky: Sky) -> F64 {
@@ -180,6 +196,13 @@ fn Film.region_between(self, from: F64, to: F64) -> Region {
   region
 }
 
+fn Film.last_meeting_seconds(self) -> F64 {
+  meeting = @frames.last_where(
+    frame => frame.sky.years <= last_close_year and spread(frame.sky) <= meeting_spread
+  )
+  meeting?.seconds else 0.0
+}
+
 // The camera glides along a spline through three shots, each of which holds the stars at this time.
 // It sets out from the aiming view, and at the end pulls back to show every trail.
 pub fn Film.region_at(self, seconds: F64) -> Region {
@@ -188,7 +211,7 @@ pub fn Film.region_at(self, seconds: F64) -> Region {
   entering = @shots[index].toward(@shots[index + 1], 0.5 + fraction / 2.0)
   leaving = @shots[index + 1].toward(@shots[index + 2], fraction / 2.0)
   following = aiming_region.toward(entering.toward(leaving, fraction), ease(seconds / 1.2))
-  following.toward(@whole_dance, ease(1.0 - (@seconds() - seconds) / 1.8))
+  following.toward(@whole_dance, ease(1.0 - (@seconds() - seconds) / @closing_seconds))
 }
 
 // Rises smoothly from 0 to 1.

@@ -158,3 +158,9 @@ test "the camera does as well for aims that are spread over the middle of the ma
     expect_good_camera_work(Film(Encounter(couple, aim)))
   }
 }
+
+test "an undecided film doesn't start to pull back during a meeting just before year 2,900" {
+  film = Film(Encounter(:oval, Aim { angle: 14_091, speed: 1558 }))
+  expect film.seconds() - film.last_meeting_seconds() < 1.5 and widest_meeting(film) < 350.0
+  expect_good_camera_work(film)
+}

@@ -75,8 +75,12 @@ test "the caption holds still while a distant pair swings close" {
   type_aim(tab, "-14.162", "2.226")
   tab.click("Throw")
   tab.click("Pause")
-  for place in 35..46 {
+  var clocks = List<Text>()
+  for place in 31..41 {
     tab.type("Place in the encounter", "{place}")
     expect tab.texts(css(".caption")) == ["Your star is falling toward the other two."]
+    clocks.push(clock(tab))
   }
+
+  expect clocks.first() == "Year 10 of 3,000" and clocks.last() == "Year 12 of 3,000"
 }
