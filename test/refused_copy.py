@@ -70,4 +70,17 @@ def a_link_with_a_ghost_fits_a_phone(browser):
     return True, None
 
 
-sys.exit(run([a_link_with_a_ghost_fits_a_phone]))
+def any_link_fits_any_width(browser):
+    # These are the shortest and the longest throws. The site may also be in a folder with a long name.
+    for query in ["?throw=oval_0_1000", "?throw=uneven_-35999_18999&ghost=-36000_19000"]:
+        open_page(browser, query)
+        evaluate(browser, "await until(() => !location.search.includes('ghost'))")
+        for folder in ["/", "/" + "stars" * 16 + "/"]:
+            evaluate(browser, f"history.replaceState(history.state, '', '{folder}')")
+            for size in [(320, 640), (360, 640), (430, 932), (568, 320), (820, 1100), (1280, 800)]:
+                if not shows_and_closes(browser, *size, folder + query):
+                    return False, (size, folder + query)
+    return True, None
+
+
+sys.exit(run([a_link_with_a_ghost_fits_a_phone, any_link_fits_any_width]))
