@@ -120,6 +120,8 @@ If the link has no ghost, has one at its own aim, or has a ghost or a throw that
 
 **On an upright phone, a link opens with the stars, its notice and all of Throw in view, and nothing over Throw.** The page scrolls as far as that takes, after a reload too, and the notice is held above Throw until it goes. This is only tested, from 320 by 640 to 430 by 932.
 
+**If the browser won't copy a link, a notice shows all of it until its × is pressed.** It fits any width from 320 pixels, which is only tested.
+
 **Gravity is only tested:** against Kepler's third law, a plain Runge-Kutta model, the conservation of energy, and Burrau's problem, which is given finer steps than the page uses. A long tangle magnifies rounding, so it's repeatable but isn't the exact path that real stars would take. The drawings and the figures are only tested too.
 
 ## Choices that the brief left open
@@ -139,6 +141,6 @@ If the link has no ghost, has one at its own aim, or has a ghost or a throw that
 
 ## The code
 
-In site/src, rules/ has the physics, the referee and all else that's plain functions. Its fairness.stet and fairness_steps.stet are only for proofs and tests. The files at the top hold the page's state, paint/ draws the two canvases, and views/ has the markup. The script in test/ uses the page before storage has been read, which a page test can't.
+In site/src, rules/ has the physics, the referee and all else that's plain functions. Its fairness.stet and fairness_steps.stet are only for proofs and tests. The files at the top hold the page's state, paint/ draws the two canvases, and views/ has the markup. The scripts in test/ do what a page test can't: they use the page before storage has been read, and in a browser that refuses to copy.
 
 It uses Stet's look, icons, tabs, dialogs, toasts, tooltips and shortcuts, with extra/gestures and the rules and buttons of extra/zoomable. It leaves out the `Zoomable` view, which enlarges a finished picture, because the map has to be redrawn with small dots at each scale. It leaves out extra/data_table because the latest throws are a short list of buttons, with nothing to sort or filter.

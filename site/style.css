@@ -47,6 +47,9 @@ body { background: none; }
 
 .swatch { display: inline-block; flex: none; width: 0.7rem; height: 0.7rem; border-radius: 50%; }
 
+/* A notice may hold a link, which has no spaces to break at. */
+.toast { overflow-wrap: anywhere; }
+
 @media (max-width: 60rem) {
   .page { padding-inline: 0.75rem; }
   .ballroom { grid-template: none / minmax(0, 1fr); }
