@@ -1,5 +1,5 @@
 import test_tabs { BrowserTab, css, wait }
-import ../helpers { open_page, shown_aim, throw_and_skip, throw_count, type_aim }
+import ../helpers { click_map, on_map, open_page, shown_aim, throw_and_skip, throw_count, type_aim }
 
 with test_tabs
 
@@ -29,4 +29,15 @@ test "a survey meets no goals" {
   wait(200ms)
   tab.click("Stop")
   expect throw_count(tab) != "0 throws" and met(tab) == []
+}
+
+test "Butterfly asks for a nudge of your own throw, and that's what wins it" {
+  tab = open_page("/?throw=twins_0_15000&ghost=18500_2400")
+  expect tab.texts(css(".goal small")).last()
+    == "Nudge your own throw by 0.001 to change who leaves."
+  click_map(tab, on_map(tab, 18.5, 2.4))
+  for button in ["Skip to the end", "Aim up", "Skip to the end"] { tab.click(button) }
+  expect met(tab) == ["Steal the red star"]
+  for button in ["Aim down", "Skip to the end"] { tab.click(button) }
+  expect met(tab) == ["Steal the red star", "Matchmaker", "Butterfly"]
 }
