@@ -10,7 +10,7 @@ pub table Goal | title: Str            | task: Str {
   scatter      | "Heartbreaker"        | "Send all three off alone."
   slow_burn    | "Slow burn"           | "Win a partner after 500 years or more."
   last_dance   | "Last dance"          | "Keep it undecided until the clock runs out."
-  butterfly    | "Butterfly"           | "Change who leaves with a nudge of 0.001."
+  butterfly    | "Butterfly"           | "Nudge your own throw by 0.001 to change who leaves."
 }
 
 // The first of the player's throws that met a goal.
