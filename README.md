@@ -118,7 +118,7 @@ If the link has no ghost, has one at its own aim, or has a ghost or a throw that
 - Proved, of opening: it pins the ghost that was read, for the link's couple, and saves or removes no other pin. It starts no film, erases no dot, and saves none as yours. Once the saved dots have been read back, it adds the ghost's dot if the map has none at that aim, and otherwise nothing.
 - Only tested: that "Share this aim" writes the couple, aim and ghost on show, that opening sets that couple and aim, which ghosts can't be read, the notices and the address. Also the rule as a whole: a friend with nothing saved gets the same ghost, verdict and parting, and no goal before they throw.
 
-**On an upright phone, a link opens with the stars, its notice and all of Throw in view, and nothing over Throw.** The page scrolls as far as that takes, after a reload too, and the notice is held above Throw until it goes. This is only tested, from 320 by 640 to 430 by 932.
+**On an upright phone, a link opens with the stars, its notice and all of Throw in view, and nothing over Throw.** The page scrolls as far as that takes, after a reload too, and the notice is held above Throw wherever it would cover it. A notice that nothing could be saved goes at the top. This is only tested, from 320 by 640 to 430 by 932.
 
 **If the browser won't copy a link, a notice shows all of it until its × is pressed.** It fits any width from 320 pixels, which is only tested.
 

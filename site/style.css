@@ -48,7 +48,10 @@ body { background: none; }
 .swatch { display: inline-block; flex: none; width: 0.7rem; height: 0.7rem; border-radius: 50%; }
 
 /* A notice may hold a link, which has no spaces to break at. */
-.toast { overflow-wrap: anywhere; }
+.toast { overflow-wrap: anywhere; pointer-events: auto; }
+
+/* The gap above a notice mustn't take a tap that's meant for what shows through it. */
+.toasts { pointer-events: none; }
 
 @media (max-width: 60rem) {
   .page { padding-inline: 0.75rem; }

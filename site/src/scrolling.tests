@@ -70,7 +70,7 @@ test "a tap on a survey's dot doesn't also press Throw" {
 
 test "a tap on the ghost's dot doesn't also unpin it" {
   tab = open_sized(390, true, height: 844, address: "/?throw=twins_20000_15000&ghost=30000_3000")
-  wait(7s)
+  wait(each(0s, 7s))  // The link's notice goes after five.
   pinned = ghost_line(tab)
   tap_at(tab, scroll_until(tab, dot_spot(tab, 30.0, 3.0), 734.0))
   expect_film_from_start(tab)

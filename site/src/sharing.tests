@@ -312,6 +312,8 @@ test "on any upright phone, any link shows its stars, its notice and Throw, clea
   }
 }
 
+fn is_at_foot(box: BoundingBox, height: Int) -> Bool { box.y + box.height == F64(height - 16) }
+
 test "a link's notice stays clear of Throw until it goes, and later ones are back at the foot" {
   tab = open_sized(390, true, height: 844, address: tightened_link)
   wait(2s)
@@ -320,8 +322,23 @@ test "a link's notice stays clear of Throw until it goes, and later ones are bac
   expect tab.count(notice) == 2
   expect not tab.bounding_box(css(".toasts")).overlaps(tab.bounding_box("Throw"))
   wait(3s)
-  box = tab.bounding_box(notice)
-  expect box.y + box.height == 844.0 - 16.0
+  expect is_at_foot(tab.bounding_box(notice), 844)
+}
+
+test "a link's notice keeps off Throw as the page is scrolled, and is lifted no more once it has gone" {
+  tab = open_sized(390, true, height: 740, address: tightened_link)
+  for distance in [-30.0, 60.0, 60.0, 300.0] {
+    tab.scroll_by(css(".page"), 0.0, distance)
+    wait(400ms)
+    expect not tab.bounding_box(notice).overlaps(tab.bounding_box("Throw"))
+  }
+
+  expect is_at_foot(tab.bounding_box(notice), 740)
+  wait(5s)
+  tab.tap("Share this aim")
+  tab.scroll_by(css(".page"), 0.0, 100.0)
+  wait(1s)
+  expect is_at_foot(tab.bounding_box(notice), 740)
 }
 
 test "a link doesn't scroll a window that isn't an upright phone's" {
