@@ -19,8 +19,16 @@ It's written in Stet, whose pages are experimental. It has been tried only in Ch
 ## Known limits
 
 - **A rare near collision leaves the energy off for good.** The worst that's known is Odd couple at -5.489° and 6.778 km/s, whose orbit reads 8.1 AU between neighbors of 8.3. The arithmetic stays, since saved dots and shared links have to replay the same paths. The generated test of energy would fail if it drew such an aim, as about one in a million is.
-- **Two tabs don't share a survey.** Two that start at once on the same view throw the same aims, and together can take a map past 30,000 dots.
+- While two tabs both survey, one can miss some of the other's dots until it's reloaded. None is lost.
+- Two tabs' surveys can repeat aims, even when they don't start at once, and together can take a map past 30,000 dots.
 - **If two tabs change one saved volley in the same instant, the later save wins.** A volley is one throw of yours, or 100 of a survey's. So a correction could undo another tab's, which the next replay makes again, or bring back a volley that the other tab was just erasing. The same goes for a couple's ghost, and two tabs that open one link in the same instant may each add its ghost's dot.
+- If the browser won't read the saved dots, the map is empty with no notice.
+- With storage blocked, a reload loses a link's ghost.
+- A ghost's outdated dot is corrected only by its own film.
+- A click can't tell apart dots that are 0.001° apart.
+- At a verdict, a swipe on the sky throws, and a double click on Aim again moves the aim.
+- Each refused copy of a link adds another notice.
+- High contrast hides the legend's swatches and the crosshair, and a full legend can make a tablet scroll sideways.
 
 ## The rules that it keeps
 
