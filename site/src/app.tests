@@ -1,7 +1,7 @@
 import test_tabs { BrowserTab, css, role, wait }
 import ./helpers {
-  type_aim, map, open_page, open_sized, shown_aim, sky, standing, survey_briefly, throw_and_skip,
-  throw_count, verdict,
+  map, open_page, open_sized, shown_aim, sky, standing, survey_briefly, throw_and_skip, throw_count,
+  type_aim, verdict, year_on_clock,
 }
 
 with test_tabs
@@ -17,7 +17,7 @@ test "a throw plays out, and only then is its ending told" {
     "You leave with the red star",
     "Gold escapes after 34 years. You and red share an orbit of 5.4 AU.",
   ]
-  expect tab.texts(role(:timer)) == ["Year 34 of 3,000"]
+  expect year_on_clock(tab) == 34
 }
 
 test "an encounter that outlasts the clock is undecided" {
@@ -27,7 +27,7 @@ test "an encounter that outlasts the clock is undecided" {
   wait(12s)
   expect verdict(tab)
     == ["Undecided", "The clock ran out at 3,000 years, and no ending was certain yet."]
-  expect tab.texts(role(:timer)) == ["Year 3,000 of 3,000"]
+  expect year_on_clock(tab) == 3000
 }
 
 test "the sliders and the fields agree, and a number that's out of range goes to its limit" {
@@ -122,7 +122,7 @@ test "on a phone, a finger can slide the film back" {
   tab.finger_down("Place in the encounter", slider.width - 8.0, slider.height / 2.0)
   tab.finger_move("Place in the encounter", 0.0, slider.height / 2.0)
   tab.finger_up()
-  expect tab.texts(role(:timer)) == ["Year 0 of 3,000"] and verdict(tab) == []
+  expect year_on_clock(tab) == 0 and verdict(tab) == []
 }
 
 test "on a phone, choosing a throw far down the page brings the sky into view" {

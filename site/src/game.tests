@@ -1,8 +1,8 @@
 import random
-import test_tabs { BrowserTab, css, role, wait }
+import test_tabs { BrowserTab, css }
 import ./helpers {
-  choose_couple, click_map, ghost_line, listed_throws, map, no_ghost, on_map, open_page, shown_aim,
-  survey_briefly, throw_count, type_aim, verdict,
+  choose_couple, click_map, ghost_line, listed_throws, map, no_ghost, number_in, on_map, open_page,
+  survey_briefly, throw_count, type_aim, verdict, year_on_clock,
 }
 import ./rules/fate { fate_of }
 import ./rules/wording { aim_text, story }
@@ -64,9 +64,7 @@ fn Model.ghost_line(self) -> Text {
   "Ghost: {fate_of(dot.ending).label} {aim_text(dot.aim)}"
 }
 
-fn shown_count(tab: BrowserTab) -> Int {
-  throw_count(tab).cut(' ').0.replace(",", "").to_int() else panic("a count")
-}
+fn shown_count(tab: BrowserTab) -> Int { number_in(throw_count(tab).cut(' ').0) }
 
 // Makes a move on the page and in the model, if the page offers it. `pick` makes any choice.
 fn make_move(move: Move, pick: Int, tab: BrowserTab, edit model: Model) {
@@ -99,7 +97,7 @@ fn make_move(move: Move, pick: Int, tab: BrowserTab, edit model: Model) {
       chosen = here[here.size - 1 - pick % min(here.size, 2)]
       click_map(tab, on_map(tab, chosen.aim.degrees(), chosen.aim.km_per_second()))
       if pick % 3 == 0 { tab.press_in(map, "enter") }
-      expect tab.texts(role(:timer)) == ["Year 0 of 3,000"]
+      expect year_on_clock(tab) == 0
       tab.click("Skip to the end")
       expect verdict(tab).last() == story(chosen.ending)
     }

@@ -3,7 +3,7 @@ import test_tabs { BrowserTab, css, wait }
 import ./helpers {
   choose_couple, clear, click_map, ghost_line, gold_ghost, map, no_ghost, on_map, open_page,
   red_ghost, shown_aim, standing, survey_briefly, throw_and_pin, throw_and_skip, throw_count,
-  type_aim, verdict,
+  type_aim, verdict, year_on_clock,
 }
 
 with test_tabs
@@ -122,15 +122,11 @@ test "a saved pin is no ghost if it can't be read, or has no dot on its own coup
   expect ghost_line(tab) == red_ghost
 }
 
-fn year_on_clock(tab: BrowserTab) -> Int {
-  tab.texts(css(".clock strong"))[0].to_int() else panic("a year under 1,000")
-}
-
 // Plays the film through. The parting is told just from when the clock reads its year.
 fn expect_parting_in(year: Int, tab: BrowserTab) {
   while verdict(tab) == [] {
-    expect standing(tab)
-      == if year_on_clock(tab) < year { "With the ghost" } else { "Parted in year {year}" }
+    now = year_on_clock(tab) else panic("there's no film")
+    expect standing(tab) == if now < year { "With the ghost" } else { "Parted in year {year}" }
     expect not tab.has_text(css(".caption"), "Parted")
     wait(200ms)
   }

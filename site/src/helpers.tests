@@ -1,4 +1,4 @@
-import test_tabs { BrowserTab, css, open_blank_tab, open_tab, wait }
+import test_tabs { BrowserTab, css, open_blank_tab, open_tab, role, wait }
 
 // Few frames a second make a film quick to test.
 pub fn open_page(address: Str = "/") -> BrowserTab {
@@ -28,6 +28,21 @@ pub fn shown_aim(tab: BrowserTab) -> (Text, Text) {
 }
 
 pub fn verdict(tab: BrowserTab) -> List<Text> { tab.texts(css(".verdict h2, .verdict p")) }
+
+// This is none while there's no film. Each reading checks the clock's words too.
+pub fn year_on_clock(tab: BrowserTab) -> Int? {
+  clocks = tab.texts(role(:timer))
+  year = number_in((try clocks.first()).words().list()[1])
+  expect clocks == ["Year {year.with_commas()} of 3,000"]
+  year
+}
+
+pub fn number_in(text: Str) -> Int { text.replace(",", "").to_int() else panic("not a number") }
+
+// The newest comes first. Each ends with the × that dismisses it.
+pub fn notices(tab: BrowserTab) -> List<Text> {
+  tab.texts(css("[data-kind]")).map(text => text.replace(" ×", ""))
+}
 
 pub const sky = css("#sky")
 

@@ -2,7 +2,7 @@ import json
 import random
 import test_tabs { BrowserTab, becomes_true, css, wait }
 import ./helpers {
-  choose_couple, correction_notice, goals_met, listed_throws, map_color, on_map, open_page,
+  choose_couple, correction_notice, goals_met, listed_throws, map_color, notices, on_map, open_page,
   shown_aim, throw_and_skip, throw_count, type_aim, verdict,
 }
 import ./rules/aim { Aim }
@@ -102,8 +102,6 @@ fn stored_volley(tab: BrowserTab, i: Int) -> Volley {
 
 fn mine(number: Int, dot: Dot) -> Volley { Volley { thrower: :player, number, dots: [dot] } }
 
-fn notices(tab: BrowserTab) -> Int { tab.count(css("[data-kind]"), showing: correction_notice) }
-
 // The map's counts, apart from those that are 0.
 fn counts(tab: BrowserTab) -> List<Text> {
   tab.texts(css(".legend li")).filter(line => not line.ends_with(" 0"))
@@ -118,16 +116,16 @@ test "a replay corrects its dot at the verdict, says so once, and a reload keeps
   tab.click("Undecided -6.544° at 18.207 km/s")
   wait(400ms)
   tab.click("Aim again")
-  expect counts(tab) == ["Stole red 1", "Undecided 1"] and notices(tab) == 0
+  expect counts(tab) == ["Stole red 1", "Undecided 1"] and notices(tab) == []
   expect goals_met(tab) == ["Steal the red star", "Last dance"]
 
   tab.click("Undecided -6.544° at 18.207 km/s")
   if each(true, false) { tab.click("Skip to the end") }
-  expect becomes_true(10s, () => verdict(tab) != []) and notices(tab) == 1
+  expect becomes_true(10s, () => verdict(tab) != []) and notices(tab) == [correction_notice]
   expect verdict(tab)[1] == "Red escapes after 26 years. You and gold share an orbit of 11.7 AU."
   expect tab.texts(css(".verdict .badge")) == ["Goal: Steal the gold star"]
   wait(3s)
-  expect notices(tab) == 1
+  expect notices(tab) == [correction_notice]
   for _ in 0..2 {
     expect throw_count(tab) == "2 throws" and counts(tab) == ["Stole red 1", "Stole gold 1"]
     expect listed_throws(tab) == [stolen_red, "Stole gold -6.544° at 18.207 km/s"]
@@ -138,7 +136,7 @@ test "a replay corrects its dot at the verdict, says so once, and a reload keeps
 
   tab.click("Stole gold -6.544° at 18.207 km/s")
   tab.click("Skip to the end")
-  expect notices(tab) == 0
+  expect notices(tab) == []
 }
 
 test "a survey's dot at the same aim is corrected too, and is still the survey's" {
@@ -156,7 +154,7 @@ test "a survey's dot at the same aim is corrected too, and is still the survey's
   tab.click("Skip to the end")
   survey.dots[40] = fresh
   expect stored_volley(tab, 0) == mine(1, fresh) and stored_volley(tab, 1) == survey
-  expect throw_count(tab) == "101 throws" and notices(tab) == 1
+  expect throw_count(tab) == "101 throws" and notices(tab) == [correction_notice]
   tab.click("Clear the surveys")
   tab.click("Clear")
   expect counts(tab) == ["Loosened 1"] and listed_throws(tab) == ["Loosened -0.059° at 4.873 km/s"]
@@ -181,14 +179,14 @@ test "a new throw corrects a survey's dot, but not before its verdict" {
   wait(400ms)
   expect counts(tab) == ["Undecided 1"]
   expect becomes_true(10s, () => verdict(tab) != [])
-  expect counts(tab) == ["Stole gold 2"] and notices(tab) == 1
+  expect counts(tab) == ["Stole gold 2"] and notices(tab) == [correction_notice]
   expect listed_throws(tab) == ["Stole gold -6.544° at 18.207 km/s"]
 }
 
 test "a throw that contradicts no dot tells of no correction" {
   tab = open_page()
   throw_and_skip(tab, "-6,544", "18,207")
-  expect counts(tab) == ["Stole gold 1"] and notices(tab) == 0
+  expect counts(tab) == ["Stole gold 1"] and notices(tab) == []
 }
 
 // Each differs from the first by a thousandth, so a correction that spread would be seen.
@@ -241,7 +239,7 @@ test "whatever was saved, a verdict gives every dot of its throw that ending, an
       }
     }
 
-    expect notices(tab) == if model == before { 0 } else { 1 }
+    expect notices(tab) == if model == before { [] } else { [correction_notice] }
     tab.hover(css("h1"))  // A notice stays for as long as the pointer is on it.
     wait(6s)
     for i, volley in model { expect stored_volley(tab, i) == volley }

@@ -1,7 +1,7 @@
 import test_tabs { css, wait }
 import ./helpers {
-  type_aim, click_map, is_aimed_near, listed_throws, map, map_color, on_map, open_page, shown_aim,
-  throw_and_skip, throw_count, verdict,
+  click_map, is_aimed_near, listed_throws, map, map_color, on_map, open_page, shown_aim,
+  throw_and_skip, throw_count, type_aim, verdict, year_on_clock,
 }
 
 with test_tabs
@@ -86,7 +86,7 @@ test "choosing the blank ring starts its dance again, and keeps its ending quiet
   }
 
   expect shown_aim(tab) == ("-30.003", "2.001") and throw_count(tab) == "2 throws"
-  expect tab.texts(css("[role=timer]")) == ["Year 0 of 3,000"]
+  expect year_on_clock(tab) == 0
   expect listed_throws(tab)[0] == "Dancing… -30.003° at 2.001 km/s"
   expect tab.count(css(".readout")) == 0
 }

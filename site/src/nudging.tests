@@ -1,8 +1,8 @@
 import json
-import test_tabs { BrowserTab, css, role }
+import test_tabs { BrowserTab, css }
 import ./helpers {
-  clear, ghost_line, click_map, goals_met, listed_throws, type_aim, no_ghost, on_map, open_page,
-  shown_aim, standing, throw_and_skip, throw_count, verdict,
+  clear, click_map, ghost_line, goals_met, listed_throws, no_ghost, on_map, open_page, shown_aim,
+  standing, throw_and_skip, throw_count, type_aim, verdict, year_on_clock,
 }
 import ./rules/dots { Dot, Volley }
 
@@ -34,15 +34,15 @@ test "a nudge pins the film and throws a thousandth away, and the parting isn't 
   expect listed_throws(tab)[0] == "Dancing… 18.501° at 2.400 km/s" and enabled_nudges(tab) == []
 
   tab.click("Pause")
-  var place = 700, last_clock = ""
+  var place = 700, last_year: Int? = none
   while standing(tab) == "With the ghost" {
     expect not tab.has_text(css("body"), "291")
-    last_clock = tab.texts(role(:timer))[0]
+    last_year = year_on_clock(tab)
     place += 1
     tab.type("Place in the encounter", "{place}")
   }
 
-  expect last_clock == "Year 290 of 3,000" and tab.texts(role(:timer)) == ["Year 291 of 3,000"]
+  expect last_year == 290 and year_on_clock(tab) == 291
   tab.click("Skip to the end")
   expect verdict(tab)[1] == "Gold escapes after 306 years. You and red share an orbit of 5.1 AU."
   expect standing(tab) == "Parted in year 291" and goals_met(tab).has("Butterfly")

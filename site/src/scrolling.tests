@@ -1,7 +1,7 @@
-import test_tabs { BrowserTab, css, role, wait }
+import test_tabs { BrowserTab, css, wait }
 import ./helpers {
   ghost_line, goals_met, listed_throws, map, on_map, open_sized, red_ghost, shown_aim, sky,
-  throw_and_pin, throw_and_skip, throw_count, verdict,
+  throw_and_pin, throw_and_skip, throw_count, verdict, year_on_clock,
 }
 import ./rules/vector { Vector }
 
@@ -53,7 +53,7 @@ fn double_click_at(tab: BrowserTab, place: Vector) {
 
 fn expect_film_from_start(tab: BrowserTab) {
   expect tab.is_visible("Pause") and verdict(tab) == []
-  expect tab.texts(role(:timer)) == ["Year 0 of 3,000"] and tab.bounding_box(sky).y > -1.0
+  expect year_on_clock(tab) == 0 and tab.bounding_box(sky).y > -1.0
 }
 
 test "a tap on a survey's dot doesn't also press Throw" {

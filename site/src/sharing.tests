@@ -1,9 +1,9 @@
 import json
-import test_tabs { BoundingBox, BrowserTab, css, open_tab, role, wait }
+import test_tabs { BoundingBox, BrowserTab, css, open_tab, wait }
 import ./helpers {
-  choose_couple, clear, click_map, no_ghost, on_map, ghost_line, goals_met, gold_ghost,
-  listed_throws, open_page, open_sized, red_ghost, shown_aim, standing, throw_and_pin,
-  throw_and_skip, throw_count, type_aim, verdict,
+  choose_couple, clear, click_map, ghost_line, goals_met, gold_ghost, listed_throws, no_ghost,
+  notices, on_map, open_page, open_sized, red_ghost, shown_aim, standing, throw_and_pin,
+  throw_and_skip, throw_count, type_aim, verdict, year_on_clock,
 }
 import ./rules/aim { Aim }
 import ./rules/camera { Camera, aiming_region }
@@ -33,11 +33,6 @@ test "a damaged link says so, and leaves the usual aim" {
   tab = open_page("/?throw=twins_99999_5")
   expect tab.is_visible("That link doesn't describe a throw.")
   expect shown_aim(tab) == ("-14.000", "2.500")
-}
-
-// The newest comes first. Each ends with the × that dismisses it.
-fn notices(tab: BrowserTab) -> List<Text> {
-  tab.texts(css("[data-kind]")).map(text => text.replace(" ×", ""))
 }
 
 // Returns the link from its path on.
@@ -101,12 +96,12 @@ fn throw_as_aimed(tab: BrowserTab) {
 test "a link pins its ghost in place of mine, and starts no film" {
   tab = open_with_red_ghost()
   tab.visit("/?throw=twins_-13900_2500&ghost=-14000_2500")
-  expect shown_aim(tab) == ("-13.900", "2.500") and tab.count(role(:timer)) == 0
+  expect shown_aim(tab) == ("-13.900", "2.500") and year_on_clock(tab) is none
   expect notices(tab) == [ghost_notice] and throw_count(tab) == "2 throws"
   expect ghost_line(tab) == gold_ghost and tab.count(css(".ghost-mark")) == 1
   throw_as_aimed(tab)
   expect verdict(tab)[1] == "Red escapes after 282 years. You and gold share an orbit of 7.5 AU."
-  expect standing(tab) == "Parted in year 272" and tab.count(role(:timer)) == 1
+  expect standing(tab) == "Parted in year 272" and year_on_clock(tab) is not none
   tab.visit("/")
   expect ghost_line(tab) == gold_ghost and throw_count(tab) == "3 throws"
 }

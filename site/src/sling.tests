@@ -1,6 +1,7 @@
-import test_tabs { BrowserTab, role, wait }
+import test_tabs { BrowserTab, wait }
 import ./helpers {
   is_aimed_near, on_sky, open_page, point_at_sky, shown_aim, sky, throw_count, verdict,
+  year_on_clock,
 }
 
 with test_tabs
@@ -11,8 +12,6 @@ fn draw_arrow(tab: BrowserTab) {
   tab.pointer_down()
   point_at_sky(tab, -16.0, 7.0)
 }
-
-fn is_watching(tab: BrowserTab) -> Bool { tab.count(role(:timer)) == 1 }
 
 test "the stars are drawn where they start, each in its color" {
   tab = open_page()
@@ -42,10 +41,10 @@ test "a drag aims, draws its arrow, and throws when it's let go" {
   expect tab.color_at(sky, x, y).a < 50
   draw_arrow(tab)
   wait(400ms)
-  expect is_aimed_near(tab, 16.26, 10.0) and not is_watching(tab)
+  expect is_aimed_near(tab, 16.26, 10.0) and year_on_clock(tab) is none
   expect tab.color_at(sky, x, y).a > 150
   tab.pointer_up()
-  expect is_watching(tab) and throw_count(tab) == "1 throw"
+  expect year_on_clock(tab) is not none and throw_count(tab) == "1 throw"
 }
 
 test "a key that throws during a drag makes the only throw" {
@@ -54,7 +53,9 @@ test "a key that throws during a drag makes the only throw" {
   tab.press("t")
   point_at_sky(tab, -16.0, -7.0)
   tab.pointer_up()
-  expect throw_count(tab) == "1 throw" and is_aimed_near(tab, 16.26, 10.0) and is_watching(tab)
+  expect throw_count(tab) == "1 throw"
+    and is_aimed_near(tab, 16.26, 10.0)
+    and year_on_clock(tab) is not none
 }
 
 test "a tap aims without throwing" {
@@ -62,7 +63,7 @@ test "a tap aims without throwing" {
   point_at_sky(tab, -16.0, -7.0)
   tab.pointer_down()
   tab.pointer_up()
-  expect is_aimed_near(tab, -16.26, 10.0) and not is_watching(tab)
+  expect is_aimed_near(tab, -16.26, 10.0) and year_on_clock(tab) is none
 }
 
 test "Escape takes a drag back" {
@@ -71,7 +72,7 @@ test "Escape takes a drag back" {
   draw_arrow(tab)
   tab.press("escape")
   tab.pointer_up()
-  expect shown_aim(tab) == before and not is_watching(tab)
+  expect shown_aim(tab) == before and year_on_clock(tab) is none
 }
 
 test "a touch that's interrupted, or joined by a second finger, throws nothing" {
@@ -88,7 +89,7 @@ test "a touch that's interrupted, or joined by a second finger, throws nothing" 
     tab.finger_up()
   }
 
-  expect shown_aim(tab) == before and not is_watching(tab)
+  expect shown_aim(tab) == before and year_on_clock(tab) is none
 }
 
 test "a tap is ignored during the dance, and afterward goes back to the same aim" {
@@ -97,9 +98,9 @@ test "a tap is ignored during the dance, and afterward goes back to the same aim
   tab.pointer_up()
   thrown = shown_aim(tab)
   tab.click(sky)
-  expect is_watching(tab)
+  expect year_on_clock(tab) is not none
   wait(10s)
   expect verdict(tab) != []
   tab.click(sky)
-  expect shown_aim(tab) == thrown and not is_watching(tab)
+  expect shown_aim(tab) == thrown and year_on_clock(tab) is none
 }

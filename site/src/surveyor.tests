@@ -1,9 +1,9 @@
 import test_tabs { BrowserTab, becomes_true, css, wait }
 import extra/zoomable/zoom { Zoom }
 import ./helpers {
-  choose_couple, click_map, correction_notice, listed_throws, map, map_color, on_map,
+  choose_couple, click_map, correction_notice, listed_throws, map, map_color, number_in, on_map,
   on_map_of_size, open_page, shown_aim, survey_briefly, throw_and_skip, throw_count, type_aim,
-  verdict,
+  verdict, year_on_clock,
 }
 import ./rules/couple { Couple }
 import ./rules/dots { Dot }
@@ -12,10 +12,7 @@ import ./rules/wording { headline, story }
 
 with test_tabs
 
-fn legend_total(tab: BrowserTab) -> Int {
-  tab.texts(css(".legend .muted"))
-    .sum(count => count.replace(",", "").to_int() else panic("a count"))
-}
+fn legend_total(tab: BrowserTab) -> Int { tab.texts(css(".legend .muted")).sum(number_in) }
 
 test "a survey adds 2,000 dots, and a throw that's made during it adds one more" {
   set_time_limit(120s)
@@ -54,7 +51,7 @@ test "a survey at the very bottom of the map leaves its dots in view" {
   for _ in 0..15 { tab.press_in(map, "down") }
   survey_briefly(tab)
   tab.press_in(map, "enter")
-  expect tab.count(css(".clock")) == 1
+  expect year_on_clock(tab) is not none
 }
 
 test "clearing asks first, and keeps the player's own throws" {

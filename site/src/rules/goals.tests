@@ -18,21 +18,21 @@ fn dot_with(
   json.decode<Dot>(`{"couple": "twins", "aim": ` + aim + `, "ending": ` + ending + "}")
 }
 
-fn goals_met(throws: [Dot]) -> List<Goal> {
+fn goals_won_by(throws: [Dot]) -> List<Goal> {
   Goal.all.filter(goal => goal.winner(throws) is not none)
 }
 
 test "each goal is met just as its words say" {
-  expect goals_met([]) == []
-  expect goals_met([dot_with(:pair(:gold), orbit_size: 3.0, years: 499)]) == [:steal_red]
-  expect goals_met([dot_with(:pair(:red), orbit_size: 30.0, years: 500)])
+  expect goals_won_by([]) == []
+  expect goals_won_by([dot_with(:pair(:gold), orbit_size: 3.0, years: 499)]) == [:steal_red]
+  expect goals_won_by([dot_with(:pair(:red), orbit_size: 30.0, years: 500)])
     == [:steal_gold, :slow_burn]
-  expect goals_met([dot_with(:pair(:blue), orbit_size: 5.0)]) == [:tighten]
-  expect goals_met([dot_with(:pair(:blue), orbit_size: 5.1, years: 900)]) == []
-  expect goals_met([dot_with(:pair(:blue), orbit_size: 24.9)]) == []
-  expect goals_met([dot_with(:pair(:blue), orbit_size: 25.0)]) == [:loosen]
-  expect goals_met([dot_with(:scattered, years: 900)]) == [:scatter]
-  expect goals_met([dot_with(:undecided, years: 3000)]) == [:last_dance]
+  expect goals_won_by([dot_with(:pair(:blue), orbit_size: 5.0)]) == [:tighten]
+  expect goals_won_by([dot_with(:pair(:blue), orbit_size: 5.1, years: 900)]) == []
+  expect goals_won_by([dot_with(:pair(:blue), orbit_size: 24.9)]) == []
+  expect goals_won_by([dot_with(:pair(:blue), orbit_size: 25.0)]) == [:loosen]
+  expect goals_won_by([dot_with(:scattered, years: 900)]) == [:scatter]
+  expect goals_won_by([dot_with(:undecided, years: 3000)]) == [:last_dance]
 }
 
 test "a butterfly takes two neighboring aims, from which different stars leave" {
@@ -56,5 +56,5 @@ test "every goal can be met with every couple" {
   nudged = dots
     .filter(dot => dot.ending.years > 500)
     .map(dot => Aim { ..dot.aim, angle: dot.aim.angle + 1 })
-  expect goals_met(dots + throw_each(couple, nudged[..40])) == Goal.all
+  expect goals_won_by(dots + throw_each(couple, nudged[..40])) == Goal.all
 }

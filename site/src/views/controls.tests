@@ -1,5 +1,4 @@
 import random
-import test_tabs
 import test_tabs { BrowserTab, css }
 import ../helpers {
   choose_couple, listed_throws, map, open_page, shown_aim, sky, throw_count, type_aim, verdict,

@@ -1,7 +1,7 @@
 import test_tabs { role, wait }
 import ../helpers {
   choose_couple, listed_throws, map_color, on_map, open_page, survey_briefly, throw_and_skip,
-  throw_count, type_aim, verdict,
+  throw_count, type_aim, verdict, year_on_clock,
 }
 
 with test_tabs
@@ -11,7 +11,7 @@ test "each couple has its own map, its own goals and its own endings" {
   type_aim(tab, "-4", "5")
   tab.click("Throw")
   choose_couple(tab, "Long swing")
-  expect throw_count(tab) == "0 throws" and tab.count(role(:timer)) == 0
+  expect throw_count(tab) == "0 throws" and year_on_clock(tab) is none
   expect map_color(tab, on_map(tab, -4.0, 5.0)) == "clear"
   throw_and_skip(tab, "-5", "2")
   expect verdict(tab).last()

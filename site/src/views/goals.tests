@@ -1,24 +1,24 @@
-import test_tabs { BrowserTab, css, wait }
-import ../helpers { click_map, on_map, open_page, shown_aim, throw_and_skip, throw_count, type_aim }
+import test_tabs { css, wait }
+import ../helpers {
+  click_map, goals_met, on_map, open_page, shown_aim, throw_and_skip, throw_count, type_aim,
+}
 
 with test_tabs
-
-fn met(tab: BrowserTab) -> List<Text> { tab.texts(css(".met strong")) }
 
 test "a goal is met at the verdict and not before, and replays the throw that first met it" {
   tab = open_page()
   type_aim(tab, "-4", "5")
   tab.click("Throw")
-  expect met(tab) == []
+  expect goals_met(tab) == []
   tab.click("Skip to the end")
-  expect met(tab) == ["Steal the red star"]
+  expect goals_met(tab) == ["Steal the red star"]
   expect tab.texts(css(".verdict .badge")) == ["Goal: Steal the red star"]
 
   throw_and_skip(tab, "-14", "5")
   expect tab.count(css(".verdict .badge")) == 0
   throw_and_skip(tab, "-10", "12")
   tab.reload()
-  expect met(tab) == ["Steal the red star", "Matchmaker"]
+  expect goals_met(tab) == ["Steal the red star", "Matchmaker"]
   tab.click("Steal the red star: met. Watch it again")
   expect shown_aim(tab) == ("-4.000", "5.000") and throw_count(tab) == "3 throws"
 }
@@ -28,7 +28,7 @@ test "a survey meets no goals" {
   tab.click("Survey")
   wait(200ms)
   tab.click("Stop")
-  expect throw_count(tab) != "0 throws" and met(tab) == []
+  expect throw_count(tab) != "0 throws" and goals_met(tab) == []
 }
 
 test "Butterfly asks for a nudge of your own throw, and that's what wins it" {
@@ -37,7 +37,7 @@ test "Butterfly asks for a nudge of your own throw, and that's what wins it" {
     == "Nudge your own throw by 0.001 to change who leaves."
   click_map(tab, on_map(tab, 18.5, 2.4))
   for button in ["Skip to the end", "Aim up", "Skip to the end"] { tab.click(button) }
-  expect met(tab) == ["Steal the red star"]
+  expect goals_met(tab) == ["Steal the red star"]
   for button in ["Aim down", "Skip to the end"] { tab.click(button) }
-  expect met(tab) == ["Steal the red star", "Matchmaker", "Butterfly"]
+  expect goals_met(tab) == ["Steal the red star", "Matchmaker", "Butterfly"]
 }

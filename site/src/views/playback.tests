@@ -1,5 +1,5 @@
-import test_tabs { BrowserTab, css, role, wait }
-import ../helpers { choose_couple, listed_throws, type_aim, open_page, verdict }
+import test_tabs { BrowserTab, css, wait }
+import ../helpers { choose_couple, listed_throws, open_page, type_aim, verdict, year_on_clock }
 import ../rules/aim { Aim }
 import ../rules/encounter { Encounter }
 import ../rules/film { Film }
@@ -16,18 +16,16 @@ fn start_long_dance() -> BrowserTab {
   tab
 }
 
-fn clock(tab: BrowserTab) -> Text { tab.texts(role(:timer)).join("") }
-
 test "pausing stops the clock, and playing starts it again" {
   tab = start_long_dance()
   wait(1s)
   tab.click("Pause")
-  paused_at = clock(tab)
+  paused_at = year_on_clock(tab)
   wait(2s)
-  expect clock(tab) == paused_at and paused_at != "Year 0 of 3,000"
+  expect year_on_clock(tab) == paused_at and paused_at != 0
   tab.click("Play")
   wait(1s)
-  expect clock(tab) != paused_at
+  expect year_on_clock(tab) != paused_at
 }
 
 test "the ending is the same whether it's hurried to, skipped to or slid to" {
@@ -43,7 +41,7 @@ test "the ending is the same whether it's hurried to, skipped to or slid to" {
   }
 
   expect verdict(tab).last() == long_story
-  expect clock(tab) == "Year 2,478 of 3,000"
+  expect year_on_clock(tab) == 2478
 }
 
 test "the ending is told as the referee's step is reached, and not a moment before" {
@@ -54,7 +52,7 @@ test "the ending is told as the referee's step is reached, and not a moment befo
   tab.type("Place in the encounter", "{just_before}")
   expect verdict(tab) == [] and listed_throws(tab) == ["Dancing… -30.000° at 2.000 km/s"]
   tab.type("Place in the encounter", "{just_before + 1}")
-  expect verdict(tab).last() == long_story and clock(tab) == "Year 2,478 of 3,000"
+  expect verdict(tab).last() == long_story and year_on_clock(tab) == 2478
   expect listed_throws(tab) == ["Stole red -30.000° at 2.000 km/s"]
 }
 
@@ -62,10 +60,10 @@ test "watching again starts from the launch, with no verdict yet" {
   tab = start_long_dance()
   tab.click("Skip to the end")
   tab.click("Watch again")
-  expect clock(tab) == "Year 0 of 3,000" and verdict(tab) == []
+  expect year_on_clock(tab) == 0 and verdict(tab) == []
   expect tab.texts(css(".caption")) == ["Your star is falling toward the other two."]
   tab.click("Aim again")
-  expect tab.count(role(:timer)) == 0
+  expect year_on_clock(tab) is none
 }
 
 // The couple first swings close in years 11 and 12, while the newcomer is still on its way in.
@@ -75,12 +73,12 @@ test "the caption holds still while a distant pair swings close" {
   type_aim(tab, "-14.162", "2.226")
   tab.click("Throw")
   tab.click("Pause")
-  var clocks = List<Text>()
+  var years = List<Int?>()
   for place in 31..41 {
     tab.type("Place in the encounter", "{place}")
     expect tab.texts(css(".caption")) == ["Your star is falling toward the other two."]
-    clocks.push(clock(tab))
+    years.push(year_on_clock(tab))
   }
 
-  expect clocks.first() == "Year 10 of 3,000" and clocks.last() == "Year 12 of 3,000"
+  expect years[0] == 10 and years[years.size - 1] == 12
 }

@@ -1,5 +1,7 @@
-import test_tabs { BrowserTab, TestColor, open_tab, role, wait }
-import ../helpers { open_page, open_sized, throw_and_pin, throw_and_skip, type_aim, verdict }
+import test_tabs { BrowserTab, TestColor, open_tab, wait }
+import ../helpers {
+  open_page, open_sized, throw_and_pin, throw_and_skip, type_aim, verdict, year_on_clock,
+}
 import ../rules/aim { Aim }
 import ../rules/camera { Camera }
 import ../rules/couple { Couple }
@@ -166,8 +168,8 @@ test "a film keeps its pace and its camera with a ghost, and pinning or unpinnin
   }
 }
 
-fn moment(tab: BrowserTab) -> (List<Text>, Text, List<Text>) {
-  (tab.texts(role(:timer)), tab.value("Place in the encounter"), verdict(tab))
+fn moment(tab: BrowserTab) -> (Int?, Text, List<Text>) {
+  (year_on_clock(tab), tab.value("Place in the encounter"), verdict(tab))
 }
 
 test "in a fast throw, the stars are drawn apart as they meet, with their trails" {
@@ -189,7 +191,7 @@ test "in a fast throw, the stars are drawn apart as they meet, with their trails
   }
 
   tab.click("Skip to the end")
-  expect verdict(tab).first() == "Undecided" and tab.texts(role(:timer)) == ["Year 3,000 of 3,000"]
+  expect verdict(tab).first() == "Undecided" and year_on_clock(tab) == 3000
 }
 
 // The tests of the camera, in film.tests, take this for granted.
