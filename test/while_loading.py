@@ -4,6 +4,17 @@
 import json, sys
 from chromium import HELPERS, run
 
+# Pins a throw at this angle before the saved dots are back, and gives the ghost's aim once they are.
+THROW_AND_PIN = """
+    throwAt(%d);
+    button('Throw').dispatchEvent(new KeyboardEvent('keydown', { key: 'e', bubbles: true }));
+    for (let i = 0; i < 100; i++) await null;  // The page is drawn again, but no task runs.
+    if (count() != '1 throw') throw 'the dots were read back too soon';
+    button('Pin as ghost').click();
+    await until(() => count() != '1 throw');
+    await sleep(500);
+    return texts('.pinned small')"""
+
 
 def visit(browser, steps, query=""):
     """Loads the page, takes the steps as soon as it's drawn, and gives what they return."""
@@ -61,18 +72,10 @@ def a_verdict_corrects_a_dot_that_is_read_back_after_it(browser):
 
 
 def a_pin_takes_the_place_of_one_that_is_read_back_after_it(browser):
-    pin = """
-        throwAt(%d);
-        button('Throw').dispatchEvent(new KeyboardEvent('keydown', { key: 'e', bubbles: true }));
-        for (let i = 0; i < 100; i++) await null;  // The page is drawn again, but no task runs.
-        if (count() != '1 throw') throw 'the dots were read back too soon';
-        button('Pin as ghost').click();
-        await until(() => count() != '1 throw');
-        await sleep(500);
-        return texts('.pinned small')"""
-    found = [visit(browser, pin % 35), visit(browser, pin % 36), visit(browser, """
+    found = [visit(browser, THROW_AND_PIN % degrees) for degrees in (35, 36)]
+    found.append(visit(browser, """
         await until(() => button('Unpin'));
-        return texts('.pinned small')""")]
+        return texts('.pinned small')"""))
     return found == [[f"{degrees}.000° at 2.500 km/s"] for degrees in (35, 36, 36)], found
 
 
@@ -86,15 +89,7 @@ def a_link_adds_no_dot_where_one_is_read_back_after_it(browser):
 
 
 def a_pin_takes_the_place_of_a_links_ghost_that_is_still_waiting(browser):
-    found = visit(browser, """
-        throwAt(28);
-        button('Throw').dispatchEvent(new KeyboardEvent('keydown', { key: 'e', bubbles: true }));
-        for (let i = 0; i < 100; i++) await null;
-        if (count() != '1 throw') throw 'the dots were read back too soon';
-        button('Pin as ghost').click();
-        await until(() => count() != '1 throw');
-        await sleep(500);
-        return texts('.pinned small')""", "?throw=twins_0_2500&ghost=29000_2500")
+    found = visit(browser, THROW_AND_PIN % 28, "?throw=twins_0_2500&ghost=29000_2500")
     return found == ["28.000° at 2.500 km/s"], found
 
 

@@ -1,15 +1,14 @@
 import test_tabs { BrowserTab, css, role, wait }
 import ./helpers {
-  map, open_page, open_sized, shown_aim, sky, standing, survey_briefly, throw_and_skip, throw_count,
-  type_aim, verdict, year_on_clock,
+  map, open_page, open_sized, shown_aim, sky, standing, survey_briefly, throw_and_skip, throw_at,
+  throw_count, type_aim, verdict, year_on_clock,
 }
 
 with test_tabs
 
 test "a throw plays out, and only then is its ending told" {
   tab = open_page()
-  type_aim(tab, "-4", "5")
-  tab.click("Throw")
+  throw_at(tab, "-4", "5")
   wait(1s)
   expect verdict(tab) == []
   wait(8s)
@@ -22,8 +21,7 @@ test "a throw plays out, and only then is its ending told" {
 
 test "an encounter that outlasts the clock is undecided" {
   tab = open_page()
-  type_aim(tab, "-24", "2")
-  tab.click("Throw")
+  throw_at(tab, "-24", "2")
   wait(12s)
   expect verdict(tab)
     == ["Undecided", "The clock ran out at 3,000 years, and no ending was certain yet."]
@@ -101,8 +99,7 @@ test "the page fits a phone, and the clock is clear of the playback buttons" {
   set_time_limit(120s)
   tab = open_sized(each(320, 360, 390), each(false, true))
   survey_briefly(tab)
-  type_aim(tab, "-35.888", "18.888")
-  tab.click("Throw")
+  throw_at(tab, "-35.888", "18.888")
   for part in [
     css("html"), css("[role=tablist]"), css(".controls"), css(".map"), "Aim in °", "Speed in km/s",
   ] {

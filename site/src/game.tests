@@ -1,8 +1,9 @@
 import random
 import test_tabs { BrowserTab, css }
 import ./helpers {
-  choose_couple, click_map, ghost_line, listed_throws, map, no_ghost, number_in, on_map, open_page,
-  survey_briefly, throw_count, type_aim, verdict, year_on_clock,
+  choose_couple, clear, click_and_skip, click_map, ghost_line, listed_throws, map, no_ghost,
+  no_throws, number_in, on_map, open_page, survey_briefly, throw_at, throw_count, verdict,
+  year_on_clock,
 }
 import ./rules/fate { fate_of }
 import ./rules/wording { aim_text, story }
@@ -52,7 +53,7 @@ fn Model.count(self) -> Int { @throws_here().size + @surveyed[Int(@couple)] }
 
 fn Model.list(self) -> List<Text> {
   newest_first = @throws_here().reversed()
-  if newest_first.is_empty() { return ["None yet. Each one will be here to watch again."] }
+  if newest_first.is_empty() { return [no_throws] }
   List.filled_by(newest_first.size, i => {
     label = if i == 0 and @is_dancing { "Dancing…" } else { fate_of(newest_first[i].ending).label }
     "{label} {aim_text(newest_first[i].aim)}"
@@ -73,8 +74,7 @@ fn make_move(move: Move, pick: Int, tab: BrowserTab, edit model: Model) {
   match move {
     :throw => {
       chosen = aims[pick % aims.size]
-      type_aim(tab, "{chosen.degrees()}", "{chosen.km_per_second()}")
-      tab.click("Throw")
+      throw_at(tab, "{chosen.degrees()}", "{chosen.km_per_second()}")
       tab.click("Pause")
       model.throws.push(Dot.thrown(model.couple, chosen))
       model.is_dancing = true
@@ -87,8 +87,7 @@ fn make_move(move: Move, pick: Int, tab: BrowserTab, edit model: Model) {
     }
     :replay => {
       if told == 0 { return }
-      tab.click(css(".throws li:nth-child({here.size - pick % told}) button"))
-      tab.click("Skip to the end")
+      click_and_skip(tab, css(".throws li:nth-child({here.size - pick % told}) button"))
       expect verdict(tab).last() == story(here[pick % told].ending)
     }
     :choose_on_map => {
@@ -115,8 +114,7 @@ fn make_move(move: Move, pick: Int, tab: BrowserTab, edit model: Model) {
     }
     :clear_surveys => {
       if model.surveyed[Int(model.couple)] == 0 { return }
-      tab.click("Clear the surveys")
-      tab.click("Clear")
+      clear(tab, "Clear the surveys")
       cleared = model.couple
       model.surveyed[Int(cleared)] = 0
       model.linked.retain(dot => dot.couple != cleared)
@@ -126,8 +124,7 @@ fn make_move(move: Move, pick: Int, tab: BrowserTab, edit model: Model) {
     }
     :start_over => {
       if told == 0 { return }
-      tab.click("Start over")
-      tab.click("Clear")
+      clear(tab, "Start over")
       erased = model.couple
       model.throws.retain(dot => dot.couple != erased)
       model.surveyed[Int(erased)] = 0

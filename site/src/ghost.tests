@@ -1,9 +1,9 @@
 import json
 import test_tabs { BrowserTab, css, wait }
 import ./helpers {
-  choose_couple, clear, click_map, ghost_line, gold_ghost, map, no_ghost, on_map, open_page,
-  red_ghost, shown_aim, standing, survey_briefly, throw_and_pin, throw_and_skip, throw_count,
-  type_aim, verdict, year_on_clock,
+  choose_couple, clear, click_and_skip, click_map, ghost_line, gold_ghost, map, no_ghost, on_map,
+  open_page, red_ghost, shown_aim, standing, survey_briefly, throw_and_pin, throw_and_skip,
+  throw_count, type_aim, verdict, year_on_clock,
 }
 
 with test_tabs
@@ -48,8 +48,7 @@ test "each couple has its own ghost, which a reload keeps and starting over ends
   expect ghost_line(tab) == gold_ghost and throw_count(tab) == "1 throw"
   choose_couple(tab, "Odd couple")
   expect ghost_line(tab) == red_ghost and throw_count(tab) == "1 throw"
-  tab.click("Stole red -4.000° at 7.000 km/s")
-  tab.click("Skip to the end")
+  click_and_skip(tab, "Stole red -4.000° at 7.000 km/s")
   expect standing(tab) == "Still together in year 52"
   clear(tab, "Start over")
   expect ghost_line(tab) == no_ghost

@@ -1,9 +1,18 @@
+import json
 import test_tabs { BrowserTab, css, open_blank_tab, open_tab, role, wait }
+import ./rules/dots { Volley }
 
 // Few frames a second make a film quick to test.
 pub fn open_page(address: Str = "/") -> BrowserTab {
   tab = open_tab(address)
   tab.set_frame_rate(5)
+  tab
+}
+
+pub fn open_with_saved(volleys: [Volley]) -> BrowserTab {
+  tab = open_page()
+  for i, volley in volleys { tab.store_file("volleys-1/{i}", json.encode(volley).bytes) }
+  tab.reload()
   tab
 }
 
@@ -65,11 +74,24 @@ pub fn is_aimed_near(tab: BrowserTab, degrees: F64, speed: F64) -> Bool {
     and (shown_speed.to_float() else return false).is_near(speed, 0.1)
 }
 
-pub fn throw_and_skip(tab: BrowserTab, degrees: Str, speed: Str) {
+pub fn throw_at(tab: BrowserTab, degrees: Str, speed: Str) {
   type_aim(tab, degrees, speed)
   tab.click("Throw")
+}
+
+// The button is one that starts a film, such as Throw, a nudge or a listed throw.
+pub fn click_and_skip(tab: BrowserTab, button: Str) {
+  tab.click(button)
   tab.click("Skip to the end")
 }
+
+pub fn throw_and_skip(tab: BrowserTab, degrees: Str, speed: Str) {
+  type_aim(tab, degrees, speed)
+  click_and_skip(tab, "Throw")
+}
+
+pub const no_throws = "None yet. Each one will be here to watch again."
+pub const first_listed = css(".throws li:first-child button")
 
 pub fn listed_throws(tab: BrowserTab) -> List<Text> { tab.texts(css(".throws li")) }
 
@@ -106,6 +128,7 @@ pub fn standing(tab: BrowserTab) -> Text { tab.texts(css(".clock .standing")).jo
 pub const no_ghost = "No ghost. Pin a dance at its verdict."
 pub const red_ghost = "Ghost: Stole red -4.000° at 7.000 km/s"
 pub const gold_ghost = "Ghost: Stole gold -14.000° at 2.500 km/s"
+pub const tightened_ghost = "Ghost: Tightened 18.500° at 2.400 km/s"
 
 pub fn throw_and_pin(tab: BrowserTab, degrees: Str, speed: Str) {
   throw_and_skip(tab, degrees, speed)

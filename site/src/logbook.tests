@@ -2,8 +2,9 @@ import json
 import random
 import test_tabs { BrowserTab, becomes_true, css, wait }
 import ./helpers {
-  choose_couple, correction_notice, goals_met, listed_throws, map_color, notices, on_map, open_page,
-  shown_aim, throw_and_skip, throw_count, type_aim, verdict,
+  choose_couple, clear, click_and_skip, correction_notice, first_listed, goals_met, listed_throws,
+  map_color, no_throws, notices, on_map, open_page, open_with_saved, shown_aim, throw_and_skip,
+  throw_at, throw_count, type_aim, verdict,
 }
 import ./rules/aim { Aim }
 import ./rules/encounter { Ending }
@@ -17,9 +18,8 @@ const stolen_gold = "Stole gold -4.000° at 12.000 km/s"
 
 test "a throw is listed at once, and its ending is kept quiet until the verdict" {
   tab = open_page()
-  expect listed_throws(tab) == ["None yet. Each one will be here to watch again."]
-  type_aim(tab, "-4", "5")
-  tab.click("Throw")
+  expect listed_throws(tab) == [no_throws]
+  throw_at(tab, "-4", "5")
   wait(1s)
   expect listed_throws(tab) == ["Dancing… -4.000° at 5.000 km/s"]
   wait(8s)
@@ -28,8 +28,7 @@ test "a throw is listed at once, and its ending is kept quiet until the verdict"
 
 test "a throw that's cut short is still kept once, with its real ending" {
   tab = open_page()
-  type_aim(tab, "-4", "5")
-  tab.click("Throw")
+  throw_at(tab, "-4", "5")
   wait(400ms)
   match each("aim again", "slider", "reload") {
     "aim again" => tab.click("Aim again")
@@ -43,10 +42,8 @@ test "a throw that's cut short is still kept once, with its real ending" {
 
 test "the same aim twice is two throws" {
   tab = open_page()
-  type_aim(tab, "-4", "5")
-  tab.click("Throw")
-  tab.click("Throw")
-  tab.click("Skip to the end")
+  throw_at(tab, "-4", "5")
+  click_and_skip(tab, "Throw")
   expect listed_throws(tab) == [stolen_red, stolen_red]
 }
 
@@ -89,13 +86,6 @@ const undecided = Ending { outcome: :undecided, years: 3000 }
 // An earlier referee left this undecided, though it steals gold.
 const misjudged = Aim { angle: -6544, speed: 18_207 }
 
-fn open_with_saved(volleys: [Volley]) -> BrowserTab {
-  tab = open_page()
-  for i, volley in volleys { tab.store_file("volleys-1/{i}", json.encode(volley).bytes) }
-  tab.reload()
-  tab
-}
-
 fn stored_volley(tab: BrowserTab, i: Int) -> Volley {
   json.decode<Volley>((tab.stored_file("volleys-1/{i}") else panic("it has gone")).text())
 }
@@ -134,8 +124,7 @@ test "a replay corrects its dot at the verdict, says so once, and a reload keeps
     tab.reload()
   }
 
-  tab.click("Stole gold -6.544° at 18.207 km/s")
-  tab.click("Skip to the end")
+  click_and_skip(tab, "Stole gold -6.544° at 18.207 km/s")
   expect notices(tab) == []
 }
 
@@ -150,13 +139,11 @@ test "a survey's dot at the same aim is corrected too, and is still the survey's
   var survey = Volley { thrower: :survey, number: 2, dots }
   tab = open_with_saved([mine(1, stale), survey])
   choose_couple(tab, "Long swing")
-  tab.click("Tightened -0.059° at 4.873 km/s")
-  tab.click("Skip to the end")
+  click_and_skip(tab, "Tightened -0.059° at 4.873 km/s")
   survey.dots[40] = fresh
   expect stored_volley(tab, 0) == mine(1, fresh) and stored_volley(tab, 1) == survey
   expect throw_count(tab) == "101 throws" and notices(tab) == [correction_notice]
-  tab.click("Clear the surveys")
-  tab.click("Clear")
+  clear(tab, "Clear the surveys")
   expect counts(tab) == ["Loosened 1"] and listed_throws(tab) == ["Loosened -0.059° at 4.873 km/s"]
 }
 
@@ -174,8 +161,7 @@ test "a dot whose color is right still takes the film's figures, and may win a g
 test "a new throw corrects a survey's dot, but not before its verdict" {
   dots: List<Dot> = [saved_dot(:twins, misjudged, undecided)]
   tab = open_with_saved([Volley { thrower: :survey, number: 1, dots }])
-  type_aim(tab, "-6.544", "18.207")
-  tab.click("Throw")
+  throw_at(tab, "-6.544", "18.207")
   wait(400ms)
   expect counts(tab) == ["Undecided 1"]
   expect becomes_true(10s, () => verdict(tab) != [])
@@ -227,8 +213,7 @@ test "whatever was saved, a verdict gives every dot of its throw that ending, an
     chosen = copy model[chance.below(model.size)].dots[0]
     for each_tab in [tab, onlooker] { choose_couple(each_tab, chosen.couple.title) }
     order = [aim_text(chosen.aim)] + tab.texts(css(".throws small"))
-    type_aim(tab, "{chosen.aim.degrees()}", "{chosen.aim.km_per_second()}")
-    tab.click("Throw")
+    throw_at(tab, "{chosen.aim.degrees()}", "{chosen.aim.km_per_second()}")
     before = copy model
     if finish_or_leave_film(chance.below(6), tab) {
       right = Dot.thrown(chosen.couple, chosen.aim)
@@ -262,7 +247,7 @@ fn finish_or_leave_film(way: Int, tab: BrowserTab) -> Bool {
     2 => expect becomes_true(20s, () => verdict(tab) != [])
     3 => {
       tab.click("Aim again")
-      tab.click(css(".throws li:first-child button"))
+      tab.click(first_listed)
       tab.press("e")
     }
     4 => tab.click("Aim again")

@@ -1,7 +1,7 @@
 import test_tabs { css, wait }
 import ./helpers {
   click_map, is_aimed_near, listed_throws, map, map_color, on_map, open_page, shown_aim,
-  throw_and_skip, throw_count, type_aim, verdict, year_on_clock,
+  throw_and_skip, throw_at, throw_count, type_aim, verdict, year_on_clock,
 }
 
 with test_tabs
@@ -35,8 +35,7 @@ test "each throw's dot is at its aim, in its ending's color, and is counted in t
 
 test "a dot is a blank ring until its verdict" {
   tab = open_page()
-  type_aim(tab, "-4", "5")
-  tab.click("Throw")
+  throw_at(tab, "-4", "5")
   wait(1s)
   expect throw_count(tab) == "1 throw" and tab.count(css(".in-flight")) == 1
   expect map_color(tab, on_map(tab, -4.0, 5.0)) == "clear"
@@ -76,8 +75,7 @@ test "pointing at a dot gives its years, and its orbit if it has a pair" {
 test "choosing the blank ring starts its dance again, and keeps its ending quiet" {
   tab = open_page()
   throw_and_skip(tab, "20", "12")
-  type_aim(tab, "-30.003", "2.001")
-  tab.click("Throw")
+  throw_at(tab, "-30.003", "2.001")
   wait(1s)
   if each(true, false) {
     click_map(tab, on_map(tab, -30.0, 2.0))

@@ -1,17 +1,12 @@
-import json
 import test_tabs { BrowserTab, css }
 import ./helpers {
-  clear, click_map, ghost_line, goals_met, listed_throws, no_ghost, on_map, open_page, shown_aim,
-  standing, throw_and_skip, throw_count, type_aim, verdict, year_on_clock,
+  clear, click_and_skip, click_map, ghost_line, goals_met, gold_ghost, listed_throws, no_ghost,
+  on_map, open_page, open_with_saved, shown_aim, standing, throw_and_skip, throw_at, throw_count,
+  tightened_ghost, verdict, year_on_clock,
 }
 import ./rules/dots { Dot, Volley }
 
 with test_tabs
-
-fn nudge_and_skip(tab: BrowserTab, button: Str) {
-  tab.click(button)
-  tab.click("Skip to the end")
-}
 
 fn enabled_nudges(tab: BrowserTab) -> List<Text> {
   buttons: List<Text> = ["Aim up", "Aim down", "Faster", "Slower"]
@@ -21,15 +16,14 @@ fn enabled_nudges(tab: BrowserTab) -> List<Text> {
 test "a nudge pins the film and throws a thousandth away, and the parting isn't told early" {
   set_time_limit(120s)
   tab = open_page()
-  type_aim(tab, "18.5", "2.4")
-  tab.click("Throw")
+  throw_at(tab, "18.5", "2.4")
   expect enabled_nudges(tab) == [] and tab.is_disabled("Pin as ghost")
   tab.click("Skip to the end")
   expect verdict(tab)[1]
     == "You escape after 301 years. Red and gold, who began at 10 AU, share an orbit of 2.6 AU."
 
   tab.click("Aim up")
-  expect ghost_line(tab) == "Ghost: Tightened 18.500° at 2.400 km/s"
+  expect ghost_line(tab) == tightened_ghost
   expect shown_aim(tab) == ("18.501", "2.400") and throw_count(tab) == "2 throws"
   expect listed_throws(tab)[0] == "Dancing… 18.501° at 2.400 km/s" and enabled_nudges(tab) == []
 
@@ -53,16 +47,15 @@ test "a nudge pins the film and throws a thousandth away, and the parting isn't 
 test "a nudge goes by the film's aim and the chosen step, whatever the fields hold" {
   tab = open_page()
   throw_and_skip(tab, "-14", "2.5")
-  nudge_and_skip(tab, "Faster")
+  click_and_skip(tab, "Faster")
   expect verdict(tab)[1] == "Red escapes after 281 years. You and gold share an orbit of 6.0 AU."
   expect standing(tab) == "Still together in year 280"
   expect tab.has_text(css(".caption[role=status]"), "Still together in year 280")
 
-  tab.click("Stole gold -14.000° at 2.500 km/s")
-  tab.click("Skip to the end")
+  click_and_skip(tab, "Stole gold -14.000° at 2.500 km/s")
   tab.type("Step", "0.1")
   tab.type("Speed in km/s", "x")
-  nudge_and_skip(tab, "Aim up")
+  click_and_skip(tab, "Aim up")
   expect shown_aim(tab) == ("-13.900", "2.500") and tab.count(css("[aria-invalid=true]")) == 0
   expect verdict(tab)[1] == "Red escapes after 282 years. You and gold share an orbit of 7.5 AU."
   expect standing(tab) == "Parted in year 272" and throw_count(tab) == "3 throws"
@@ -77,7 +70,7 @@ test "a nudge that would pass a limit is disabled" {
   tab = open_page()
   throw_and_skip(tab, "36", "19")
   expect enabled_nudges(tab) == ["Aim down", "Slower"]
-  nudge_and_skip(tab, "Aim down")
+  click_and_skip(tab, "Aim down")
   expect listed_throws(tab)[0] == "Held steady 35.999° at 19.000 km/s"
   expect verdict(tab)[1].starts_with("You escape after 23 years.")
   expect standing(tab) == "Still together in year 23" and tab.is_enabled("Aim up")
@@ -88,17 +81,16 @@ test "a nudge that would pass a limit is disabled" {
 }
 
 test "a survey's dot that's nudged from stays the survey's, and takes its ghost when it's cleared" {
-  tab = open_page()
   dots: List<Dot> = [Dot.thrown(:twins, Aim { angle: 18_500, speed: 2400 })]
-  tab.store_file("volleys-1/0", json.encode(Volley { thrower: :survey, number: 1, dots }).bytes)
+  tab = open_with_saved([Volley { thrower: :survey, number: 1, dots }])
   click_map(tab, on_map(tab, 18.5, 2.4))
   expect tab.texts(css(".readout p"))
     == ["Tightened 18.500° at 2.400 km/s", "301 years, orbit of 2.6 AU"]
   tab.click("Skip to the end")
-  nudge_and_skip(tab, "Aim up")
+  click_and_skip(tab, "Aim up")
   expect throw_count(tab) == "2 throws" and goals_met(tab) == ["Steal the red star"]
   expect listed_throws(tab) == ["Stole red 18.501° at 2.400 km/s"]
-  expect ghost_line(tab) == "Ghost: Tightened 18.500° at 2.400 km/s"
+  expect ghost_line(tab) == tightened_ghost
 
   clear(tab, "Clear the surveys")
   expect ghost_line(tab) == no_ghost
@@ -116,7 +108,7 @@ test "the keyboard alone can pin, choose a step, nudge again and again, and unpi
   tab.press("e")
   tab.focus("Aim again")
   for key in ["tab", "enter"] { tab.press(key) }
-  expect ghost_line(tab) == "Ghost: Stole gold -14.000° at 2.500 km/s"
+  expect ghost_line(tab) == gold_ghost
   for key in ["tab", "down", "tab"] { tab.press(key) }
   for degrees in ["-13.990", "-13.980"] {
     // The second press comes before the verdict.

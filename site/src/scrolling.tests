@@ -1,14 +1,14 @@
 import test_tabs { BrowserTab, css, wait }
 import ./helpers {
-  ghost_line, goals_met, listed_throws, map, on_map, open_sized, red_ghost, shown_aim, sky,
-  throw_and_pin, throw_and_skip, throw_count, verdict, year_on_clock,
+  click_and_skip, first_listed, ghost_line, goals_met, listed_throws, map, no_throws, number_in,
+  on_map, open_sized, red_ghost, shown_aim, sky, throw_and_pin, throw_and_skip, throw_count,
+  verdict, year_on_clock,
 }
 import ./rules/vector { Vector }
 
 with test_tabs
 
 const whole_page = css(".page")
-const first_listed = css(".throws li:first-child button")
 const red_goal = "Steal the red star: met. Watch it again"
 
 // A spot is counted from the top left corner of the page, so it doesn't change with scrolling.
@@ -51,9 +51,11 @@ fn double_click_at(tab: BrowserTab, place: Vector) {
   tab.double_click(whole_page)
 }
 
-fn expect_film_from_start(tab: BrowserTab) {
-  expect tab.is_visible("Pause") and verdict(tab) == []
-  expect year_on_clock(tab) == 0 and tab.bounding_box(sky).y > -1.0
+// The film is just starting, however far the last one had got, and the sky is in view.
+fn expect_film_from_start(tab: BrowserTab, has_waited: Bool = false) {
+  expect tab.is_visible("Pause") and verdict(tab) == [] and tab.bounding_box(sky).y > -1.0
+  expect number_in(tab.value("Place in the encounter")) < 100
+  expect has_waited or year_on_clock(tab) == 0
 }
 
 test "a tap on a survey's dot doesn't also press Throw" {
@@ -65,7 +67,7 @@ test "a tap on a survey's dot doesn't also press Throw" {
   expect_film_from_start(tab)
   tab.tap("Skip to the end")
   expect throw_count(tab) == "2,000 throws" and goals_met(tab) == []
-  expect listed_throws(tab) == ["None yet. Each one will be here to watch again."]
+  expect listed_throws(tab) == [no_throws]
 }
 
 test "a tap on the ghost's dot doesn't also unpin it" {
@@ -131,17 +133,11 @@ fn belongings(tab: BrowserTab) -> List<Text> {
     + [degrees, speed, tab.value("Step"), "{tab.count(css("[aria-pressed=true], dialog"))}"]
 }
 
-// The film is just starting, however far the last one had got.
-fn expect_replay(tab: BrowserTab) {
-  expect tab.is_visible("Pause") and verdict(tab) == [] and tab.bounding_box(sky).y > -1.0
-  expect tab.value("Place in the encounter").to_int() is some(place) and place < 100
-}
-
 fn expect_only_replays(tab: BrowserTab, spot: Vector, gesture: Gesture, heights: [F64]) {
   before = belongings(tab)
   for height in heights {
     make(gesture, tab, scroll_until(tab, spot, height))
-    expect_replay(tab)
+    expect_film_from_start(tab, has_waited: gesture is :slow_double_click)
     tab.click("Skip to the end")
     expect (height, belongings(tab)) == (height, before)
   }
@@ -184,10 +180,9 @@ test "a double click on Throw or a nudge presses nothing else as the sky comes i
   spot = right_end(tab, button)
   for height in heights_for(tab, spot, 844, 60) {
     double_click_at(tab, scroll_until(tab, spot, height))
-    expect_replay(tab)
+    expect_film_from_start(tab)
     expect shown_aim(tab) == aim and ghost_line(tab) == red_ghost
-    tab.click(red_goal)
-    tab.click("Skip to the end")
+    click_and_skip(tab, red_goal)
   }
 }
 

@@ -1,9 +1,9 @@
-import json
 import test_tabs { BoundingBox, BrowserTab, css, open_tab, wait }
 import ./helpers {
-  choose_couple, clear, click_map, ghost_line, goals_met, gold_ghost, listed_throws, no_ghost,
-  notices, on_map, open_page, open_sized, red_ghost, shown_aim, standing, throw_and_pin,
-  throw_and_skip, throw_count, type_aim, verdict, year_on_clock,
+  choose_couple, clear, click_and_skip, click_map, ghost_line, goals_met, gold_ghost, listed_throws,
+  no_ghost, no_throws, notices, on_map, open_page, open_sized, open_with_saved, red_ghost,
+  shown_aim, standing, throw_and_pin, throw_and_skip, throw_count, tightened_ghost, type_aim,
+  verdict, year_on_clock,
 }
 import ./rules/aim { Aim }
 import ./rules/camera { Camera, aiming_region }
@@ -15,7 +15,7 @@ with test_tabs
 
 test "a friend who follows a link gets the same aim, and then the same chaotic ending" {
   tab = open_page()
-  tab.click(css("[role=tab]", showing: "Odd couple"))
+  choose_couple(tab, "Odd couple")
   throw_and_skip(tab, "2", "2")
   tab.click("Share this aim")
   link = tab.copied() else panic("nothing was copied")
@@ -23,8 +23,7 @@ test "a friend who follows a link gets the same aim, and then the same chaotic e
 
   friend = open_tab("/?throw=uneven_2000_2000", browser: "friend")
   expect shown_aim(friend) == ("2.000", "2.000") and throw_count(friend) == "0 throws"
-  friend.click("Throw")
-  friend.click("Skip to the end")
+  click_and_skip(friend, "Throw")
   expect verdict(friend) == verdict(tab)
   expect verdict(friend)[1].starts_with("Red escapes after 2,966 years.")
 }
@@ -45,8 +44,7 @@ fn share(tab: BrowserTab) -> Text {
 test "a link has the ghost's aim for as long as it's pinned" {
   tab = open_page()
   throw_and_skip(tab, "18.5", "2.4")
-  tab.click("Aim up")
-  tab.click("Skip to the end")
+  click_and_skip(tab, "Aim up")
   expect share(tab) == "/?throw=twins_18501_2400&ghost=18500_2400"
   expect notices(tab) == ["Copied a link to this aim and its ghost."]
   tab.click("Unpin")
@@ -77,9 +75,6 @@ test "a saved pin that has no dot isn't shared" {
 const ghost_notice =
   "Someone has lined up this throw and its ghost for you. Press Throw to see them."
 
-const no_throws = "None yet. Each one will be here to watch again."
-const tightened_ghost = "Ghost: Tightened 18.500° at 2.400 km/s"
-
 // Its map has two dots, and the red one is the ghost.
 fn open_with_red_ghost() -> BrowserTab {
   tab = open_page()
@@ -88,18 +83,13 @@ fn open_with_red_ghost() -> BrowserTab {
   tab
 }
 
-fn throw_as_aimed(tab: BrowserTab) {
-  tab.click("Throw")
-  tab.click("Skip to the end")
-}
-
 test "a link pins its ghost in place of mine, and starts no film" {
   tab = open_with_red_ghost()
   tab.visit("/?throw=twins_-13900_2500&ghost=-14000_2500")
   expect shown_aim(tab) == ("-13.900", "2.500") and year_on_clock(tab) is none
   expect notices(tab) == [ghost_notice] and throw_count(tab) == "2 throws"
   expect ghost_line(tab) == gold_ghost and tab.count(css(".ghost-mark")) == 1
-  throw_as_aimed(tab)
+  click_and_skip(tab, "Throw")
   expect verdict(tab)[1] == "Red escapes after 282 years. You and gold share an orbit of 7.5 AU."
   expect standing(tab) == "Parted in year 272" and year_on_clock(tab) is not none
   tab.visit("/")
@@ -114,7 +104,7 @@ test "a link's ghost is its own couple's, and the others keep theirs" {
   tab.visit("/?throw=uneven_-4000_8000&ghost=-4000_7000")
   expect tab.has_text(css("[role=tab][aria-selected=true]"), "Odd couple")
   expect ghost_line(tab) == red_ghost
-  throw_as_aimed(tab)
+  click_and_skip(tab, "Throw")
   expect verdict(tab)[1] == "Gold escapes after 38 years. You and red share an orbit of 6.8 AU."
   expect standing(tab) == "Parted in year 26"
   choose_couple(tab, "Twins")
@@ -122,13 +112,12 @@ test "a link's ghost is its own couple's, and the others keep theirs" {
 }
 
 test "a link's ghost may be a survey's dot, which stays the survey's" {
-  tab = open_page()
   dots: List<Dot> = [Dot.thrown(:twins, Aim { angle: 18_500, speed: 2400 })]
-  tab.store_file("volleys-1/a", json.encode(Volley { thrower: :survey, number: 1, dots }).bytes)
+  tab = open_with_saved([Volley { thrower: :survey, number: 1, dots }])
   tab.visit("/?throw=twins_18501_2400&ghost=18500_2400")
   expect ghost_line(tab) == tightened_ghost and throw_count(tab) == "1 throw"
   expect listed_throws(tab) == [no_throws] and goals_met(tab) == []
-  throw_as_aimed(tab)
+  click_and_skip(tab, "Throw")
   expect verdict(tab)[1] == "Gold escapes after 306 years. You and red share an orbit of 5.1 AU."
   expect standing(tab) == "Parted in year 291" and goals_met(tab) == ["Steal the red star"]
 }
@@ -141,7 +130,7 @@ test "a link with no ghost, or with one at its own aim, keeps mine" {
     expect ghost_line(tab) == red_ghost
   }
 
-  throw_as_aimed(tab)
+  click_and_skip(tab, "Throw")
   expect standing(tab) == "Parted in year 13"
 }
 
@@ -179,12 +168,11 @@ test "a friend with nothing saved sees the same two dances, parting in the same 
   tab = open_page()
   choose_couple(tab, couple)
   throw_and_skip(tab, degrees, speed)
-  tab.click(nudge)
-  tab.click("Skip to the end")
+  click_and_skip(tab, nudge)
   friend = open_tab(share(tab), browser: "friend")
   expect notices(friend) == [ghost_notice] and ghost_line(friend) == ghost_line(tab)
   expect listed_throws(friend) == [no_throws] and goals_met(friend) == []
-  throw_as_aimed(friend)
+  click_and_skip(friend, "Throw")
   expect verdict(friend) == verdict(tab) and standing(friend) == standing(tab)
   expect standing(friend) != "" and share(friend) == share(tab)
 }
@@ -200,8 +188,7 @@ test "a link adds its ghost's dot just once, which replays but is never mine" {
   tab.click("Skip to the end")
   expect verdict(tab)[1].starts_with("You escape after 301 years.")
   expect listed_throws(tab) == [no_throws] and goals_met(tab) == []
-  tab.click("Aim up")
-  tab.click("Skip to the end")
+  click_and_skip(tab, "Aim up")
   expect goals_met(tab) == ["Steal the red star"] and throw_count(tab) == "2 throws"
   clear(tab, "Clear the surveys")
   expect ghost_line(tab) == no_ghost and throw_count(tab) == "1 throw"
@@ -220,7 +207,7 @@ test "a link brings its ghost when nothing can be saved" {
   tab.set_storage_full(true)
   tab.visit(tightened_link)
   wait(1s)
-  throw_as_aimed(tab)
+  click_and_skip(tab, "Throw")
   expect ghost_line(tab) == tightened_ghost and standing(tab) == "Parted in year 291"
 }
 
@@ -236,7 +223,7 @@ test "two tabs that open links for different couples both get both ghosts" {
 
 test "a reload doesn't undo what I've done with a link's ghost" {
   tab = open_page(tightened_link)
-  throw_as_aimed(tab)
+  click_and_skip(tab, "Throw")
   match each("keep", "unpin", "pin", "start over") {
     "unpin" => tab.click("Unpin")
     "pin" => tab.click("Pin as ghost")

@@ -1,9 +1,9 @@
 import test_tabs { BrowserTab, becomes_true, css, wait }
 import extra/zoomable/zoom { Zoom }
 import ./helpers {
-  choose_couple, click_map, correction_notice, listed_throws, map, map_color, number_in, on_map,
-  on_map_of_size, open_page, shown_aim, survey_briefly, throw_and_skip, throw_count, type_aim,
-  verdict, year_on_clock,
+  choose_couple, clear, click_and_skip, click_map, correction_notice, listed_throws, map, map_color,
+  number_in, on_map, on_map_of_size, open_page, shown_aim, survey_briefly, throw_and_skip,
+  throw_count, type_aim, verdict, year_on_clock,
 }
 import ./rules/couple { Couple }
 import ./rules/dots { Dot }
@@ -20,8 +20,7 @@ test "a survey adds 2,000 dots, and a throw that's made during it adds one more"
   type_aim(tab, "-4", "5")
   tab.click("Survey")
   wait(200ms)
-  tab.click("Throw")
-  tab.click("Skip to the end")
+  click_and_skip(tab, "Throw")
   expect becomes_true(10s, () => tab.is_visible("Survey"))
   expect throw_count(tab) == "2,001 throws" and legend_total(tab) == 2001
   tab.reload()
@@ -62,8 +61,7 @@ test "clearing asks first, and keeps the player's own throws" {
   tab.click("Cancel")
   expect legend_total(tab) > 100
   tab.click("Survey")
-  tab.click("Clear the surveys")
-  tab.click("Clear")
+  clear(tab, "Clear the surveys")
   wait(1s)
   expect throw_count(tab) == "1 throw"
   expect map_color(tab, on_map(tab, 18.351, 8.743)) == "clear"

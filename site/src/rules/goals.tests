@@ -1,8 +1,8 @@
-import json
 import extra/zoomable/zoom { Zoom }
 import ./aim { Aim }
 import ./couple { Couple }
 import ./dots { throw_each }
+import ./helpers { saved_dot }
 import ./survey { plan_survey }
 import ./verdict { Outcome }
 
@@ -13,9 +13,7 @@ fn dot_with(
   angle: Int = 0,
   speed: Int = 5000,
 ) -> Dot {
-  aim = json.encode(Aim { angle, speed })
-  ending = json.encode(Ending { outcome, years, orbit_size })
-  json.decode<Dot>(`{"couple": "twins", "aim": ` + aim + `, "ending": ` + ending + "}")
+  saved_dot(:twins, Aim { angle, speed }, Ending { outcome, years, orbit_size })
 }
 
 fn goals_won_by(throws: [Dot]) -> List<Goal> {

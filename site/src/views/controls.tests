@@ -1,7 +1,8 @@
 import random
 import test_tabs { BrowserTab, css }
 import ../helpers {
-  choose_couple, listed_throws, map, open_page, shown_aim, sky, throw_count, type_aim, verdict,
+  choose_couple, first_listed, listed_throws, map, open_page, shown_aim, sky, throw_count, type_aim,
+  verdict,
 }
 
 with test_tabs
@@ -206,7 +207,7 @@ fn set_aim_elsewhere(pick: Int, tab: BrowserTab, edit model: List<ModelField>) {
     1 => tab.type("Speed", if tab.value("Speed") == "8" { "9" } else { "8" })
     2 => tab.click(sky)
     3 => tab.click(map)
-    4 => tab.click(css(".throws li:first-child button"))
+    4 => tab.click(first_listed)
     else => drag_finger(tab, sky)
   }
 

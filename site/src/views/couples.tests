@@ -1,15 +1,14 @@
 import test_tabs { role, wait }
 import ../helpers {
-  choose_couple, listed_throws, map_color, on_map, open_page, survey_briefly, throw_and_skip,
-  throw_count, type_aim, verdict, year_on_clock,
+  choose_couple, clear, listed_throws, map_color, on_map, open_page, survey_briefly, throw_and_skip,
+  throw_at, throw_count, verdict, year_on_clock,
 }
 
 with test_tabs
 
 test "each couple has its own map, its own goals and its own endings" {
   tab = open_page()
-  type_aim(tab, "-4", "5")
-  tab.click("Throw")
+  throw_at(tab, "-4", "5")
   choose_couple(tab, "Long swing")
   expect throw_count(tab) == "0 throws" and year_on_clock(tab) is none
   expect map_color(tab, on_map(tab, -4.0, 5.0)) == "clear"
@@ -36,8 +35,7 @@ test "clearing one couple's surveys leaves another's" {
   twins_count = throw_count(tab)
   choose_couple(tab, "Odd couple")
   survey_briefly(tab)
-  tab.click("Clear the surveys")
-  tab.click("Clear")
+  clear(tab, "Clear the surveys")
   tab.reload()
   expect throw_count(tab) == twins_count and twins_count != "0 throws"
   choose_couple(tab, "Odd couple")
@@ -53,8 +51,7 @@ test "starting over clears only that couple, even in the middle of a throw" {
   tab.click("Start over")
   tab.click("Cancel")
   expect throw_count(tab) == "2 throws"
-  tab.click("Start over")
-  tab.click("Clear")
+  clear(tab, "Start over")
   expect throw_count(tab) == "0 throws"
   tab.reload()
   expect tab.texts(role(:tab)) == ["Twins 1/8", "Odd couple 0/8", "Long swing 0/8"]

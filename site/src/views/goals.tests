@@ -1,14 +1,14 @@
-import test_tabs { css, wait }
+import test_tabs { css }
 import ../helpers {
-  click_map, goals_met, on_map, open_page, shown_aim, throw_and_skip, throw_count, type_aim,
+  click_and_skip, click_map, goals_met, on_map, open_page, shown_aim, survey_briefly,
+  throw_and_skip, throw_at, throw_count,
 }
 
 with test_tabs
 
 test "a goal is met at the verdict and not before, and replays the throw that first met it" {
   tab = open_page()
-  type_aim(tab, "-4", "5")
-  tab.click("Throw")
+  throw_at(tab, "-4", "5")
   expect goals_met(tab) == []
   tab.click("Skip to the end")
   expect goals_met(tab) == ["Steal the red star"]
@@ -25,9 +25,7 @@ test "a goal is met at the verdict and not before, and replays the throw that fi
 
 test "a survey meets no goals" {
   tab = open_page()
-  tab.click("Survey")
-  wait(200ms)
-  tab.click("Stop")
+  survey_briefly(tab)
   expect throw_count(tab) != "0 throws" and goals_met(tab) == []
 }
 
@@ -36,8 +34,9 @@ test "Butterfly asks for a nudge of your own throw, and that's what wins it" {
   expect tab.texts(css(".goal small")).last()
     == "Nudge your own throw by 0.001 to change who leaves."
   click_map(tab, on_map(tab, 18.5, 2.4))
-  for button in ["Skip to the end", "Aim up", "Skip to the end"] { tab.click(button) }
+  tab.click("Skip to the end")
+  click_and_skip(tab, "Aim up")
   expect goals_met(tab) == ["Steal the red star"]
-  for button in ["Aim down", "Skip to the end"] { tab.click(button) }
+  click_and_skip(tab, "Aim down")
   expect goals_met(tab) == ["Steal the red star", "Matchmaker", "Butterfly"]
 }

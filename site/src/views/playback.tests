@@ -1,5 +1,5 @@
 import test_tabs { BrowserTab, css, wait }
-import ../helpers { choose_couple, listed_throws, open_page, type_aim, verdict, year_on_clock }
+import ../helpers { choose_couple, listed_throws, open_page, throw_at, verdict, year_on_clock }
 import ../rules/aim { Aim }
 import ../rules/encounter { Encounter }
 import ../rules/film { Film }
@@ -11,8 +11,7 @@ const long_story = "Gold escapes after 2,478 years. You and red share an orbit o
 
 fn start_long_dance() -> BrowserTab {
   tab = open_page()
-  type_aim(tab, "-30", "2")
-  tab.click("Throw")
+  throw_at(tab, "-30", "2")
   tab
 }
 
@@ -70,8 +69,7 @@ test "watching again starts from the launch, with no verdict yet" {
 test "the caption holds still while a distant pair swings close" {
   tab = open_page()
   choose_couple(tab, "Long swing")
-  type_aim(tab, "-14.162", "2.226")
-  tab.click("Throw")
+  throw_at(tab, "-14.162", "2.226")
   tab.click("Pause")
   var years = List<Int?>()
   for place in 31..41 {

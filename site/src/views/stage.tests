@@ -1,6 +1,6 @@
 import test_tabs { BrowserTab, TestColor, open_tab, wait }
 import ../helpers {
-  open_page, open_sized, throw_and_pin, throw_and_skip, type_aim, verdict, year_on_clock,
+  open_page, open_sized, throw_and_pin, throw_and_skip, throw_at, type_aim, verdict, year_on_clock,
 }
 import ../rules/aim { Aim }
 import ../rules/camera { Camera }
@@ -104,8 +104,7 @@ test "a ghost's hollow stars are where its film had them in that year, and go at
   (first, film) = (twins_film(-4000, 7000), twins_film(-14_000, 2500))
   tab = open_page()
   throw_and_pin(tab, "-4", "7")
-  type_aim(tab, "-14", "2.5")
-  tab.click("Throw")
+  throw_at(tab, "-14", "2.5")
   tab.click("Pause")
   for year in [20.0, 100.0, 20.0] {
     seconds = slide_to(year, tab, film)
