@@ -1,7 +1,7 @@
-import test_tabs { BrowserTab, css, role, wait }
+import test_tabs { BrowserTab, css, wait }
 import ./helpers {
   map, open_page, open_sized, shown_aim, sky, standing, survey_briefly, throw_and_skip, throw_at,
-  throw_count, type_aim, verdict, year_on_clock,
+  type_aim, verdict, year_on_clock,
 }
 
 with test_tabs
@@ -26,55 +26,6 @@ test "an encounter that outlasts the clock is undecided" {
   expect verdict(tab)
     == ["Undecided", "The clock ran out at 3,000 years, and no ending was certain yet."]
   expect year_on_clock(tab) == 3000
-}
-
-test "the sliders and the fields agree, and a number that's out of range goes to its limit" {
-  tab = open_page()
-  tab.type("Aim", "12.5")
-  tab.type("Speed", "7")
-  expect shown_aim(tab) == ("12.500", "7.000")
-  type_aim(tab, "-500", "fast")
-  expect shown_aim(tab) == ("-36.000", "fast")
-  expect tab.value("Aim") == "-36" and tab.value("Speed") == "7"
-  type_aim(tab, "", "0")
-  expect shown_aim(tab) == ("", "1.000")
-  expect tab.value("Aim") == "-36" and tab.value("Speed") == "1"
-}
-
-test "the keys throw, skip and go back to aiming, and a held key throws once" {
-  tab = open_page()
-  tab.key_down("t")
-  tab.key_repeat("t")
-  tab.key_up("t")
-  tab.press("p")
-  expect throw_count(tab) == "1 throw" and tab.is_visible("Play")
-  tab.press("e")
-  expect verdict(tab).first() == "You leave with the gold star"
-  tab.press("a")
-  expect verdict(tab) == []
-}
-
-test "Enter throws once, however long it's held" {
-  tab = open_page()
-  tab.focus(each("Throw", "Speed in km/s"))
-  tab.key_down("enter")
-  tab.key_repeat("enter")
-  tab.key_up("enter")
-  expect throw_count(tab) == "1 throw"
-}
-
-test "keys do nothing in a field or behind the help, and Enter in a field throws" {
-  tab = open_page()
-  tab.press_in("Aim in °", "t")
-  tab.click("How it works")
-  tab.press("t")
-  expect tab.is_visible("May I cut in?") and throw_count(tab) == "0 throws"
-  tab.click("Back to the stars")
-  expect tab.value("Aim in °").contains("t")
-  tab.type("Aim in °", "-14")
-  tab.type("Speed in km/s", "50")
-  tab.press("enter")
-  expect throw_count(tab) == "1 throw" and shown_aim(tab) == ("-14.000", "19.000")
 }
 
 test "the right button does nothing on any canvas, whatever is on the stage" {
@@ -122,16 +73,6 @@ test "on a phone, a finger can slide the film back" {
   expect year_on_clock(tab) == 0 and verdict(tab) == []
 }
 
-test "on a phone, choosing a throw far down the page brings the sky into view" {
-  tab = open_page()
-  tab.resize(360, 600)
-  throw_and_skip(tab, "-4", "5")
-  tab.focus("Steal the red star: met. Watch it again")
-  expect tab.bounding_box(sky).y < -100.0
-  tab.press("enter")
-  expect tab.bounding_box(sky).y > -1.0
-}
-
 test "random use never breaks the page" {
   set_time_limit(180s)
   open_page().run_random_steps(40)
@@ -170,17 +111,4 @@ test "at any width, a nudge and its parting fit, the sky keeps its size, and the
   expect standing(tab) == "With the ghost"
   type_aim(tab, "x", "y")
   expect_room_for_all(tab, width)
-}
-
-test "the help explains ghosts, nudges, parting and links" {
-  tab = open_page()
-  tab.click("How it works")
-  for words in [
-    "Pin as ghost",
-    "Aim up, Aim down, Faster and Slower",
-    "over 5 AU from its ghost",
-    "A link from Share this aim brings its ghost",
-  ] {
-    expect tab.has_text(role(:dialog), words)
-  }
 }

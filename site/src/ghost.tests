@@ -2,8 +2,8 @@ import json
 import test_tabs { BrowserTab, css, wait }
 import ./helpers {
   choose_couple, clear, click_and_skip, click_map, ghost_line, gold_ghost, map, no_ghost, on_map,
-  open_page, red_ghost, shown_aim, standing, survey_briefly, throw_and_pin, throw_and_skip,
-  throw_count, type_aim, verdict, year_on_clock,
+  open_page, red_ghost, standing, survey_briefly, throw_and_pin, throw_and_skip, throw_count,
+  type_aim, verdict, year_on_clock,
 }
 
 with test_tabs
@@ -73,16 +73,6 @@ test "a survey's ghost outlasts the surveys only if one of my throws has its aim
   survey_briefly(tab)
   tab.reload()
   expect ghost_line(tab) == if is_mine_too { pinned } else { no_ghost }
-}
-
-test "a link carries my ghost, and opening one that has none keeps mine" {
-  tab = open_page()
-  throw_and_pin(tab, "-4", "7")
-  type_aim(tab, "2", "2")
-  tab.click("Share this aim")
-  expect (tab.copied() else "").ends_with("/?throw=twins_2000_2000&ghost=-4000_7000")
-  tab.visit("/?throw=twins_3000_3000")
-  expect shown_aim(tab) == ("3.000", "3.000") and ghost_line(tab) == red_ghost
 }
 
 test "two tabs that pin at once for different couples keep both ghosts" {

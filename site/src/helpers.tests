@@ -121,6 +121,8 @@ pub fn map_color(tab: BrowserTab, pixel: (F64, F64)) -> Text {
 
 pub fn throw_count(tab: BrowserTab) -> Text { tab.texts(css("#throw-count")).join("") }
 
+pub fn legend_total(tab: BrowserTab) -> Int { tab.texts(css(".legend .muted")).sum(number_in) }
+
 pub fn ghost_line(tab: BrowserTab) -> Text { tab.texts(css(".pinned p")).join("") }
 
 pub fn standing(tab: BrowserTab) -> Text { tab.texts(css(".clock .standing")).join("") }

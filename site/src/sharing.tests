@@ -63,6 +63,16 @@ test "a link leaves out a ghost at its own aim, and another couple's" {
   expect share(tab) == "/?throw=uneven_-13900_2500"
 }
 
+test "a link carries my ghost, and opening one that has none keeps mine" {
+  tab = open_page()
+  throw_and_pin(tab, "-4", "7")
+  type_aim(tab, "2", "2")
+  tab.click("Share this aim")
+  expect (tab.copied() else "").ends_with("/?throw=twins_2000_2000&ghost=-4000_7000")
+  tab.visit("/?throw=twins_3000_3000")
+  expect shown_aim(tab) == ("3.000", "3.000") and ghost_line(tab) == red_ghost
+}
+
 test "a saved pin that has no dot isn't shared" {
   tab = open_page()
   tab.store_file("ghosts-1/twins", `{"angle":-4000,"speed":7000}`.bytes)

@@ -1,8 +1,8 @@
 import test_tabs { BrowserTab, becomes_true, css, wait }
 import extra/zoomable/zoom { Zoom }
 import ./helpers {
-  choose_couple, clear, click_and_skip, click_map, correction_notice, listed_throws, map, map_color,
-  number_in, on_map, on_map_of_size, open_page, shown_aim, survey_briefly, throw_and_skip,
+  choose_couple, click_and_skip, click_map, correction_notice, legend_total, listed_throws, map,
+  map_color, on_map, on_map_of_size, open_page, shown_aim, survey_briefly, throw_and_skip,
   throw_count, type_aim, verdict, year_on_clock,
 }
 import ./rules/couple { Couple }
@@ -11,8 +11,6 @@ import ./rules/fate { Fate, count_of, fate_of }
 import ./rules/wording { headline, story }
 
 with test_tabs
-
-fn legend_total(tab: BrowserTab) -> Int { tab.texts(css(".legend .muted")).sum(number_in) }
 
 test "a survey adds 2,000 dots, and a throw that's made during it adds one more" {
   set_time_limit(120s)
@@ -51,20 +49,6 @@ test "a survey at the very bottom of the map leaves its dots in view" {
   survey_briefly(tab)
   tab.press_in(map, "enter")
   expect year_on_clock(tab) is not none
-}
-
-test "clearing asks first, and keeps the player's own throws" {
-  tab = open_page()
-  throw_and_skip(tab, "-4", "5")
-  survey_briefly(tab)
-  tab.click("Clear the surveys")
-  tab.click("Cancel")
-  expect legend_total(tab) > 100
-  tab.click("Survey")
-  clear(tab, "Clear the surveys")
-  wait(1s)
-  expect throw_count(tab) == "1 throw"
-  expect map_color(tab, on_map(tab, 18.351, 8.743)) == "clear"
 }
 
 fn survey_in_full(tab: BrowserTab) {

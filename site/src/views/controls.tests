@@ -7,6 +7,28 @@ import ../helpers {
 
 with test_tabs
 
+test "the sliders and the fields agree, and a number that's out of range goes to its limit" {
+  tab = open_page()
+  tab.type("Aim", "12.5")
+  tab.type("Speed", "7")
+  expect shown_aim(tab) == ("12.500", "7.000")
+  type_aim(tab, "-500", "fast")
+  expect shown_aim(tab) == ("-36.000", "fast")
+  expect tab.value("Aim") == "-36" and tab.value("Speed") == "7"
+  type_aim(tab, "", "0")
+  expect shown_aim(tab) == ("", "1.000")
+  expect tab.value("Aim") == "-36" and tab.value("Speed") == "1"
+}
+
+test "Enter throws once, however long it's held" {
+  tab = open_page()
+  tab.focus(each("Throw", "Speed in km/s"))
+  tab.key_down("enter")
+  tab.key_repeat("enter")
+  tab.key_up("enter")
+  expect throw_count(tab) == "1 throw"
+}
+
 // A finger that drags doesn't take the focus from a field.
 test "a speed that was typed gives way to one that's dragged" {
   tab = open_page()

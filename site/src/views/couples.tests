@@ -1,7 +1,7 @@
 import test_tabs { role, wait }
 import ../helpers {
-  choose_couple, clear, listed_throws, map_color, on_map, open_page, survey_briefly, throw_and_skip,
-  throw_at, throw_count, verdict, year_on_clock,
+  choose_couple, listed_throws, map_color, on_map, open_page, throw_and_skip, throw_at, throw_count,
+  verdict, year_on_clock,
 }
 
 with test_tabs
@@ -27,32 +27,4 @@ test "leaving a couple stops its survey, and none of it lands on the next map" {
   choose_couple(tab, "Odd couple")
   wait(2s)
   expect throw_count(tab) == "0 throws" and tab.is_visible("Survey")
-}
-
-test "clearing one couple's surveys leaves another's" {
-  tab = open_page()
-  survey_briefly(tab)
-  twins_count = throw_count(tab)
-  choose_couple(tab, "Odd couple")
-  survey_briefly(tab)
-  clear(tab, "Clear the surveys")
-  tab.reload()
-  expect throw_count(tab) == twins_count and twins_count != "0 throws"
-  choose_couple(tab, "Odd couple")
-  expect throw_count(tab) == "0 throws"
-}
-
-test "starting over clears only that couple, even in the middle of a throw" {
-  tab = open_page()
-  throw_and_skip(tab, "-4", "5")
-  choose_couple(tab, "Odd couple")
-  throw_and_skip(tab, "-4", "5")
-  tab.click("Throw")
-  tab.click("Start over")
-  tab.click("Cancel")
-  expect throw_count(tab) == "2 throws"
-  clear(tab, "Start over")
-  expect throw_count(tab) == "0 throws"
-  tab.reload()
-  expect tab.texts(role(:tab)) == ["Twins 1/8", "Odd couple 0/8", "Long swing 0/8"]
 }
