@@ -1,7 +1,7 @@
 import test_tabs { BrowserTab, css, wait }
 import ./helpers {
-  map, open_page, open_sized, shown_aim, sky, standing, survey_briefly, throw_and_skip, throw_at,
-  type_aim, verdict, year_on_clock,
+  goals_in_verdict, map, open_page, open_sized, shown_aim, sky, standing, survey_briefly,
+  throw_and_skip, throw_at, type_aim, verdict, year_on_clock,
 }
 
 with test_tabs
@@ -26,6 +26,20 @@ test "an encounter that outlasts the clock is undecided" {
   expect verdict(tab)
     == ["Undecided", "The clock ran out at 3,000 years, and no ending was certain yet."]
   expect year_on_clock(tab) == 3000
+}
+
+test "a verdict tells of scattered stars or a steady couple, with any goal that it won" {
+  tab = open_page()
+  throw_and_skip(tab, "-10", "17")
+  expect verdict(tab)
+    == ["Everyone leaves alone", "After 33 years all three are flying apart, and no two are bound."]
+  expect goals_in_verdict(tab) == ["Goal: Heartbreaker"]
+  throw_and_skip(tab, "30", "3")
+  expect verdict(tab) == [
+    "The couple holds steady",
+    "You escape after 119 years. Red and gold, who began at 10 AU, share an orbit of 10.1 AU.",
+  ]
+  expect goals_in_verdict(tab) == []
 }
 
 test "the right button does nothing on any canvas, whatever is on the stage" {

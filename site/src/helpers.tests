@@ -95,7 +95,11 @@ pub const first_listed = css(".throws li:first-child button")
 
 pub fn listed_throws(tab: BrowserTab) -> List<Text> { tab.texts(css(".throws li")) }
 
+pub const red_goal = "Steal the red star: met. Watch it again"
+
 pub fn goals_met(tab: BrowserTab) -> List<Text> { tab.texts(css(".met strong")) }
+
+pub fn goals_in_verdict(tab: BrowserTab) -> List<Text> { tab.texts(css(".verdict .badge")) }
 
 pub const map = css("#map")
 

@@ -1,11 +1,7 @@
 import json
 import random
 import test_tabs { BrowserTab, becomes_true, css, wait }
-import ./helpers {
-  choose_couple, clear, click_and_skip, correction_notice, first_listed, goals_met, listed_throws,
-  map_color, no_throws, notices, on_map, open_page, open_with_saved, shown_aim, throw_and_skip,
-  throw_at, throw_count, type_aim, verdict,
-}
+import ./helpers { choose_couple, clear, click_and_skip, correction_notice, first_listed, goals_in_verdict, goals_met, listed_throws, map_color, no_throws, notices, on_map, open_page, open_with_saved, shown_aim, throw_and_skip, throw_at, throw_count, type_aim, verdict }
 import ./rules/aim { Aim }
 import ./rules/encounter { Ending }
 import ./rules/helpers as rule_helpers { saved_dot }
@@ -113,7 +109,7 @@ test "a replay corrects its dot at the verdict, says so once, and a reload keeps
   if each(true, false) { tab.click("Skip to the end") }
   expect becomes_true(10s, () => verdict(tab) != []) and notices(tab) == [correction_notice]
   expect verdict(tab)[1] == "Red escapes after 26 years. You and gold share an orbit of 11.7 AU."
-  expect tab.texts(css(".verdict .badge")) == ["Goal: Steal the gold star"]
+  expect goals_in_verdict(tab) == ["Goal: Steal the gold star"]
   wait(3s)
   expect notices(tab) == [correction_notice]
   for _ in 0..2 {

@@ -1,5 +1,5 @@
 import test_tabs { BrowserTab, css, wait }
-import ./helpers { click_and_skip, first_listed, ghost_line, goals_met, listed_throws, map, no_throws, number_in, on_map, open_page, open_sized, red_ghost, shown_aim, sky, throw_and_pin, throw_and_skip, throw_count, verdict, year_on_clock }
+import ./helpers { click_and_skip, first_listed, ghost_line, goals_met, listed_throws, map, no_throws, number_in, on_map, open_page, open_sized, red_ghost, red_goal, shown_aim, sky, throw_and_pin, throw_and_skip, throw_count, verdict, year_on_clock }
 import ./rules/vector { Vector }
 
 with test_tabs
@@ -8,14 +8,13 @@ test "on a phone, choosing a throw far down the page brings the sky into view" {
   tab = open_page()
   tab.resize(360, 600)
   throw_and_skip(tab, "-4", "5")
-  tab.focus("Steal the red star: met. Watch it again")
+  tab.focus(red_goal)
   expect tab.bounding_box(sky).y < -100.0
   tab.press("enter")
   expect tab.bounding_box(sky).y > -1.0
 }
 
 const whole_page = css(".page")
-const red_goal = "Steal the red star: met. Watch it again"
 
 // A spot is counted from the top left corner of the page, so it doesn't change with scrolling.
 fn spot_in(tab: BrowserTab, target: Str, pixel: (F64, F64)) -> Vector {

@@ -204,6 +204,18 @@ test "a link adds its ghost's dot just once, which replays but is never mine" {
   expect ghost_line(tab) == no_ghost and throw_count(tab) == "1 throw"
 }
 
+test "a link's ghost leaves the address, and its dot outlasts Unpin but not the surveys" {
+  tab = open_page(tightened_link)
+  expect tab.address() == "/?throw=twins_18501_2400"
+  tab.click("Unpin")
+  expect throw_count(tab) == "1 throw"
+  tab.click("Clear the surveys")
+  expect tab.is_visible("Clear the surveys from this map?")
+  expect tab.is_visible("Your own throws and goals stay.")
+  tab.click("Clear")
+  expect throw_count(tab) == "0 throws"
+}
+
 test "another couple's dot at the same aim doesn't stand in for a link's ghost" {
   tab = open_with_red_ghost()
   tab.visit("/?throw=uneven_-4000_8000&ghost=-4000_7000")

@@ -1,4 +1,4 @@
-import test_tabs { BrowserTab, wait }
+import test_tabs { BrowserTab, css, wait }
 import ./helpers {
   is_aimed_near, on_sky, open_page, point_at_sky, shown_aim, sky, throw_count, verdict,
   year_on_clock,
@@ -73,6 +73,16 @@ test "Escape takes a drag back" {
   tab.press("escape")
   tab.pointer_up()
   expect shown_aim(tab) == before and year_on_clock(tab) is none
+}
+
+test "a drag is taken back when the window loses the focus" {
+  tab = open_page()
+  draw_arrow(tab)
+  expect tab.texts(css(".caption")) == ["Let go to throw, or press Esc to think again."]
+  tab.hide()
+  tab.show()
+  tab.pointer_up()
+  expect throw_count(tab) == "0 throws" and shown_aim(tab) == ("-14.000", "2.500")
 }
 
 test "a touch that's interrupted, or joined by a second finger, throws nothing" {

@@ -1,8 +1,8 @@
 import test_tabs { BrowserTab, becomes_true, css, wait }
 import extra/zoomable/zoom { Zoom }
 import ./helpers {
-  choose_couple, click_and_skip, click_map, correction_notice, legend_total, listed_throws, map,
-  map_color, on_map, on_map_of_size, open_page, shown_aim, survey_briefly, throw_and_skip,
+  choose_couple, clear, click_and_skip, click_map, correction_notice, legend_total, listed_throws,
+  map, map_color, on_map, on_map_of_size, open_page, shown_aim, survey_briefly, throw_and_skip,
   throw_count, type_aim, verdict, year_on_clock,
 }
 import ./rules/couple { Couple }
@@ -54,6 +54,27 @@ test "a survey at the very bottom of the map leaves its dots in view" {
 fn survey_in_full(tab: BrowserTab) {
   tab.click("Survey")
   expect becomes_true(10s, () => tab.is_visible("Survey"))
+}
+
+test "surveys stop at 30,000 dots until they're cleared, and my own throws don't" {
+  set_time_limit(300s)
+  tab = open_page()
+  throw_and_skip(tab, "-4", "7")
+  tab.press("s")
+  expect becomes_true(10s, () => tab.is_visible("Survey")) and throw_count(tab) == "2,001 throws"
+  expect tab.texts(css(".legend li")) == [
+    "Stole red 332", "Stole gold 382", "Tightened 252", "Held steady 658", "Loosened 147",
+    "Scattered 42", "Undecided 188",
+  ]
+
+  for _ in 0..13 { survey_in_full(tab) }
+  tab.click("Survey")
+  expect becomes_true(10s, () => tab.is_visible("Map full"))
+  expect throw_count(tab) == "30,000 throws" and tab.is_disabled("Map full")
+  throw_and_skip(tab, "30", "3")
+  expect throw_count(tab) == "30,001 throws"
+  clear(tab, "Clear the surveys")
+  expect throw_count(tab) == "2 throws" and tab.is_enabled("Survey")
 }
 
 // A survey runs as Wasm, a replay as JavaScript and this test as native code. Hundreds of these

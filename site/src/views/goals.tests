@@ -1,7 +1,7 @@
 import test_tabs { css }
 import ../helpers {
-  click_and_skip, click_map, goals_met, on_map, open_page, shown_aim, survey_briefly,
-  throw_and_skip, throw_at, throw_count,
+  click_and_skip, click_map, goals_in_verdict, goals_met, on_map, open_page, red_goal, shown_aim,
+  survey_briefly, throw_and_skip, throw_at, throw_count,
 }
 
 with test_tabs
@@ -12,14 +12,14 @@ test "a goal is met at the verdict and not before, and replays the throw that fi
   expect goals_met(tab) == []
   tab.click("Skip to the end")
   expect goals_met(tab) == ["Steal the red star"]
-  expect tab.texts(css(".verdict .badge")) == ["Goal: Steal the red star"]
+  expect goals_in_verdict(tab) == ["Goal: Steal the red star"]
 
   throw_and_skip(tab, "-14", "5")
-  expect tab.count(css(".verdict .badge")) == 0
+  expect goals_in_verdict(tab) == []
   throw_and_skip(tab, "-10", "12")
   tab.reload()
   expect goals_met(tab) == ["Steal the red star", "Matchmaker"]
-  tab.click("Steal the red star: met. Watch it again")
+  tab.click(red_goal)
   expect shown_aim(tab) == ("-4.000", "5.000") and throw_count(tab) == "3 throws"
 }
 

@@ -1,5 +1,7 @@
 import test_tabs { BrowserTab, css, wait }
-import ../helpers { choose_couple, listed_throws, open_page, throw_at, verdict, year_on_clock }
+import ../helpers {
+  choose_couple, listed_throws, open_page, throw_and_skip, throw_at, verdict, year_on_clock,
+}
 import ../rules/aim { Aim }
 import ../rules/encounter { Encounter }
 import ../rules/film { Film }
@@ -79,4 +81,39 @@ test "the caption holds still while a distant pair swings close" {
   }
 
   expect years[0] == 10 and years[years.size - 1] == 12
+}
+
+fn year_at_place(place: Int, tab: BrowserTab) -> Int? {
+  tab.type("Place in the encounter", "{place}")
+  year_on_clock(tab)
+}
+
+test "a film keeps its pace, so each place on the slider has its year" {
+  tab = open_page()
+  throw_at(tab, "-14", "2.5")
+  tab.click("Pause")
+  expect year_at_place(250, tab) == 28 and year_at_place(500, tab) == 167
+  expect tab.texts(css(".caption")) == ["Gold is falling toward the other two."]
+  expect year_at_place(750, tab) == 264
+
+  choose_couple(tab, "Odd couple")
+  throw_at(tab, "0.702", "16.486")
+  tab.click("Pause")
+  expect year_at_place(250, tab) == 14 and year_at_place(500, tab) == 43
+  expect year_at_place(750, tab) == 347
+}
+
+test "4× and the nudges' step outlast a change of couple, but not a reload" {
+  tab = open_page()
+  throw_and_skip(tab, "-4", "7")
+  tab.click("Four times as fast")
+  tab.type("Step", "0.1")
+  choose_couple(tab, "Long swing")
+  tab.click("Throw")
+  expect tab.attribute("Four times as fast", "aria-pressed") == "true"
+  expect tab.texts(css("option:checked")) == ["0.1"]
+  tab.reload()
+  tab.click("Throw")
+  expect tab.attribute("Four times as fast", "aria-pressed") == "false"
+  expect tab.texts(css("option:checked")) == ["0.001"]
 }
