@@ -1,7 +1,11 @@
 import json
 import random
 import test_tabs { BrowserTab, becomes_true, css, wait }
-import ./helpers { choose_couple, clear, click_and_skip, correction_notice, first_listed, goals_in_verdict, goals_met, listed_throws, map_color, no_throws, notices, on_map, open_page, open_with_saved, shown_aim, throw_and_skip, throw_at, throw_count, type_aim, verdict }
+import ./helpers {
+  choose_couple, clear, click_and_skip, correction_notice, first_listed, goals_in_verdict,
+  goals_met, listed_throws, map_color, no_throws, notices, on_map, open_page, open_with_saved,
+  shown_aim, throw_and_skip, throw_at, throw_count, type_aim, verdict,
+}
 import ./rules/aim { Aim }
 import ./rules/encounter { Ending }
 import ./rules/helpers as rule_helpers { saved_dot }

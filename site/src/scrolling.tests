@@ -1,5 +1,9 @@
 import test_tabs { BrowserTab, css, wait }
-import ./helpers { click_and_skip, first_listed, ghost_line, goals_met, listed_throws, map, no_throws, number_in, on_map, open_page, open_sized, red_ghost, red_goal, shown_aim, sky, throw_and_pin, throw_and_skip, throw_count, verdict, year_on_clock }
+import ./helpers {
+  click_and_skip, first_listed, ghost_line, goals_met, listed_throws, map, no_throws, number_in,
+  on_map, open_page, open_sized, red_ghost, red_goal, shown_aim, sky, throw_and_pin, throw_and_skip,
+  throw_count, verdict, year_on_clock,
+}
 import ./rules/vector { Vector }
 
 with test_tabs

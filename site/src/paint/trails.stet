@@ -1,7 +1,8 @@
 // An encounter's picture: each star's whole path so far, which glows where it's recent.
 import browser
 import ../rules/camera { Camera }
-import ../rules/film { Film, Frame }
+import ../rules/film { Film }
+import ../rules/frames { Frame, index_at_second, index_in_year }
 import ../rules/sky { Star }
 import ../rules/vector { Vector }
 import ./pen { Pen, line }
@@ -13,21 +14,21 @@ const frames_per_layer = 14
 
 pub fn paint_film(pen: Pen, size: Vector, film: Film, seconds: F64, ghost: Frozen<Film>?) {
   camera = Camera.showing(film.region_at(seconds), size.x, size.y)
-  frames = film.frames[..film.index_at(seconds) + 1]
+  frames = film.frames[..index_at_second(film.frames, seconds) + 1]
   paint_backdrop(pen, camera)
 
   pen.save()
   pen.global_composite_operation = :lighter
   pen.line_join = :round
   for star in Star.all {
-    paint_trail(pen, camera, frames, film.position_at(seconds, star), star)
+    paint_trail(pen, camera, frames, film.position_at_second(seconds, star), star)
   }
 
   pen.restore()
 
   sky = film.sky_at(seconds)
   for star in Star.all {
-    paint_star(pen, camera, star, sky.body(star).mass, film.position_at(seconds, star))
+    paint_star(pen, camera, star, sky.body(star).mass, film.position_at_second(seconds, star))
   }
 
   // It goes on top, where no glow can wash its colors out.
@@ -37,12 +38,12 @@ pub fn paint_film(pen: Pen, size: Vector, film: Film, seconds: F64, ghost: Froze
 // A ghost's stars go at their own verdict, and its trails stay as they were then.
 fn paint_ghost(pen: Pen, camera: Camera, ghost: Film, year: F64) {
   reached = min(year, ghost.verdict_year)
-  frames = ghost.frames[..ghost.index_in(reached) + 1]
+  frames = ghost.frames[..index_in_year(ghost.frames, reached) + 1]
 
   // A sharp screen's pixel is so fine that a fainter line would be lost.
   opacity = if window.device_pixel_ratio > 1.5 { 0.48 } else { 0.35 }
   for star in Star.all {
-    now = ghost.position_in(reached, star)
+    now = ghost.position_in_year(reached, star)
     paint_hairline(pen, path(camera, frames, now, star), tint(star, opacity))
     if year < ghost.verdict_year {
       paint_hollow_star(pen, camera, star, frames[0].sky.body(star).mass, now)

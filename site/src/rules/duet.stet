@@ -18,7 +18,8 @@ spec fn is_parted_in(year: Int, one: Film, other: Film) -> Bool {
   0 <= year <= one.verdict_year.floor().to_int_clamped()
     and year <= other.verdict_year.floor().to_int_clamped()
     and any star: Star {
-      one.position_in(F64(year), star).distance_to(other.position_in(F64(year), star)) > 5.0
+      one.position_in_year(F64(year), star).distance_to(other.position_in_year(F64(year), star))
+        > 5.0
     }
 }
 
@@ -40,7 +41,7 @@ pub fn parting_year(one: Film, other: Film) -> Int? {
 fn last_whole_year(film: Film) -> Int { film.verdict_year.floor().to_int_clamped() }
 
 fn gap(one: Film, other: Film, year: F64, star: Star) -> F64 {
-  one.position_in(year, star).distance_to(other.position_in(year, star))
+  one.position_in_year(year, star).distance_to(other.position_in_year(year, star))
 }
 
 pub proof fn either_may_be_the_ghost(one: Film, other: Film) {

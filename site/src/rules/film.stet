@@ -2,12 +2,10 @@
 // rewinding can't change what happens.
 import ./camera { Region, aiming_region }
 import ./encounter { Encounter, Ending, clock_years }
+import ./frames { Frame, index_at_second, index_in_year }
 import ./motion { step }
 import ./sky { Sky, Star }
 import ./vector { Vector }
-
-// A sky, and how many seconds into the film it's shown.
-pub data Frame { seconds: F64, sky: Sky }
 
 pub type Film {
   pub readonly frames: List<Frame>,
@@ -126,34 +124,24 @@ fn add_goodbye(edit frames: List<Frame>, last: Sky) {
 
 pub fn Film.seconds(self) -> F64 { @frames[@frames.size - 1].seconds }
 
-// The position of the latest frame that has been reached by this time.
-pub fn Film.index_at(self, seconds: F64) -> Int {
-  claim result == 0 or @frames[result].seconds <= seconds
-  claim if @frames.get(result + 1) is some(next) and @frames[0].seconds <= seconds {
-    not (next.seconds <= seconds)
-  }
-
-  max(0, @frames.partition_point(frame => frame.seconds <= seconds) - 1)
-}
-
 // The latest step that has been reached by this time.
 pub fn Film.sky_at(self, seconds: F64) -> Sky {
   // Orbits are worked out from a sky, so a film gives out only ones that the stars really reached.
-  claim identical(result, @frames[@index_at(seconds)].sky)
+  claim identical(result, @frames[index_at_second(@frames, seconds)].sky)
 
-  @frames[@index_at(seconds)].sky
+  @frames[index_at_second(@frames, seconds)].sky
 }
 
 // The steps before and after this time, and how far it is from one to the other.
 fn Film.steps_around(self, seconds: F64) -> (Sky, Sky, F64) {
-  index = @index_at(seconds)
+  index = index_at_second(@frames, seconds)
   before = @frames[index]
   after = @frames.get(index + 1) else return (before.sky, before.sky, 0.0)
   (before.sky, after.sky, (seconds - before.seconds) / (after.seconds - before.seconds))
 }
 
 // Where a star is drawn. It glides from each step to the next.
-pub fn Film.position_at(self, seconds: F64, star: Star) -> Vector {
+pub fn Film.position_at_second(self, seconds: F64, star: Star) -> Vector {
   (before, after, fraction) = @steps_around(seconds)
   before.body(star).position.toward(after.body(star).position, fraction)
 }
@@ -167,20 +155,9 @@ pub fn Film.exact_year_at(self, seconds: F64) -> F64 {
 // What the clock reads.
 pub fn Film.years_at(self, seconds: F64) -> Int { @exact_year_at(seconds).round().to_int_clamped() }
 
-// The position of the latest frame that has been reached by this year. Each film has its own pace,
-// so two are matched by the year.
-pub fn Film.index_in(self, year: F64) -> Int {
-  claim result == 0 or @frames[result].sky.years <= year
-  claim if @frames.get(result + 1) is some(next) and @frames[0].sky.years <= year {
-    not (next.sky.years <= year)
-  }
-
-  max(0, @frames.partition_point(frame => frame.sky.years <= year) - 1)
-}
-
 // Where a star is drawn when this film's clock comes to this year.
-pub fn Film.position_in(self, year: F64, star: Star) -> Vector {
-  index = @index_in(year)
+pub fn Film.position_in_year(self, year: F64, star: Star) -> Vector {
+  index = index_in_year(@frames, year)
   before = @frames[index].sky
   after = @frames.get(index + 1)?.sky else return before.body(star).position
   fraction = (year - before.years) / (after.years - before.years)
@@ -189,7 +166,9 @@ pub fn Film.position_in(self, year: F64, star: Star) -> Vector {
 
 fn Film.region_between(self, from: F64, to: F64) -> Region {
   var region = Region.around(Vector {}, closest_view)
-  for frame in @frames[@index_at(from)..min(@index_at(to) + 2, @frames.size)] {
+  for frame in @frames[
+    index_at_second(@frames, from)..min(index_at_second(@frames, to) + 2, @frames.size)
+  ] {
     region = region.holding(frame.sky)
   }
 

@@ -20,7 +20,7 @@ test "a film runs from the launch to the verdict, and keeps the stars in sight" 
     seconds = film.seconds() * F64(i) / 200.0
     camera = Camera.showing(film.region_at(seconds), 800.0, 500.0)
     for star in Star.all {
-      pixel = camera.pixel_of(film.position_at(seconds, star))
+      pixel = camera.pixel_of(film.position_at_second(seconds, star))
       expect 10.0 < pixel.x < 790.0 and 10.0 < pixel.y < 490.0
     }
   }
@@ -39,15 +39,16 @@ test "each step is on show at its own moment, and between two steps the stars ar
   for i in 1..film.frames.size {
     (before, after) = (film.frames[i - 1], film.frames[i])
     expect before.seconds < after.seconds
-    expect film.index_at(after.seconds) == i and film.sky_at(after.seconds) == after.sky
+    expect index_at_second(film.frames, after.seconds) == i
+      and film.sky_at(after.seconds) == after.sky
 
     midway = (before.seconds + after.seconds) / 2.0
     years = ((before.sky.years + after.sky.years) / 2.0).round().to_int_clamped()
     expect film.years_at(midway) == min(years, film.ending.years)
     for star in Star.all {
       middle = (before.sky.body(star).position + after.sky.body(star).position) / 2.0
-      expect (film.position_at(midway, star) - middle).length() < 1e-6
-      expect film.position_at(after.seconds, star) == after.sky.body(star).position
+      expect (film.position_at_second(midway, star) - middle).length() < 1e-6
+      expect film.position_at_second(after.seconds, star) == after.sky.body(star).position
     }
   }
 }
@@ -67,7 +68,8 @@ test "a star's place in a year is where its film draws it as the clock comes to 
     seconds = film.verdict_seconds * F64(i) / 200.0
     year = film.exact_year_at(seconds)
     for star in Star.all {
-      expect (film.position_in(year, star) - film.position_at(seconds, star)).length() < 1e-6
+      expect (film.position_in_year(year, star) - film.position_at_second(seconds, star)).length()
+        < 1e-6
     }
   }
 }
@@ -132,7 +134,7 @@ fn expect_good_camera_work(film: Film) {
     camera = camera_at(seconds, film)
     expect 0.9 < camera.pixels_per_au / last.pixels_per_au < 1.1
     expect camera.center.distance_to(last.center) * camera.pixels_per_au < 15.0
-    expect Star.all.all(star => is_in_sight(film.position_at(seconds, star), camera))
+    expect Star.all.all(star => is_in_sight(film.position_at_second(seconds, star), camera))
     last = camera
   }
 

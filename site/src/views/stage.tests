@@ -96,7 +96,7 @@ fn drawn_in(year: F64, film: Film, star: Star) -> Vector {
     if film.exact_year_at(middle) < year { early = middle } else { late = middle }
   }
 
-  film.position_at(late, star)
+  film.position_at_second(late, star)
 }
 
 test "a ghost's hollow stars are where its film had them in that year, and go at its verdict" {
@@ -119,7 +119,7 @@ test "a ghost's hollow stars are where its film had them in that year, and go at
   camera = camera_at(slide_to(100.0, tab, film), tab, film)
   (on_trail, beyond) = (
     camera.pixel_of(drawn_in(32.0, first, :gold)),
-    camera.pixel_of(first.position_at(first.seconds(), :gold)),
+    camera.pixel_of(first.position_at_second(first.seconds(), :gold)),
   )
   color = color_near(tab, on_trail)
   expect 40 < color.a < 100 and star_for(TestColor { ..color, a: 255 }) == :gold
@@ -161,7 +161,7 @@ test "a film keeps its pace and its camera with a ghost, and pinning or unpinnin
     expect moment(haunted) == moment(plain)
     expect haunted.bounding_box(helpers.sky) == plain.bounding_box(helpers.sky)
     for star in Star.all {
-      pixel = camera_at(seconds, plain, film).pixel_of(film.position_at(seconds, star))
+      pixel = camera_at(seconds, plain, film).pixel_of(film.position_at_second(seconds, star))
       expect haunted.color_at(helpers.sky, pixel.x, pixel.y).a == 255
     }
   }
@@ -182,11 +182,11 @@ test "in a fast throw, the stars are drawn apart as they meet, with their trails
     camera = camera_at(seconds, tab, film)
     expect camera.width / camera.pixels_per_au <= 500.0
     for star in Star.all {
-      pixel = camera.pixel_of(film.position_at(seconds, star))
+      pixel = camera.pixel_of(film.position_at_second(seconds, star))
       expect tab.color_at(helpers.sky, pixel.x, pixel.y).a == 255
     }
 
-    expect star_for(color_near(tab, camera.pixel_of(film.position_in(2.0, :blue)))) == :blue
+    expect star_for(color_near(tab, camera.pixel_of(film.position_in_year(2.0, :blue)))) == :blue
   }
 
   tab.click("Skip to the end")
