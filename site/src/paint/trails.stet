@@ -13,7 +13,7 @@ const glow_layers = 9
 const frames_per_layer = 14
 
 pub fn paint_film(pen: Pen, size: Vector, film: Film, seconds: F64, ghost: Frozen<Film>?) {
-  camera = Camera.showing(film.region_at(seconds), size.x, size.y)
+  camera = Camera.showing(film.camera_path.region_at(seconds), size.x, size.y)
   frames = film.frames[..index_at_second(film.frames, seconds) + 1]
   paint_backdrop(pen, camera)
 

@@ -1,6 +1,6 @@
 // An encounter as it's shown. The whole of it is worked out first, so the frame rate, pauses and
 // rewinding can't change what happens.
-import ./camera { Region, aiming_region }
+import ./camera { CameraPath, meeting_spread, shot_seconds }
 import ./encounter { Encounter, Ending, clock_years }
 import ./frames { Frame, index_at_second, index_in_year }
 import ./motion { step }
@@ -11,22 +11,12 @@ pub type Film {
   pub readonly frames: List<Frame>,
   pub readonly ending: Ending,
   pub readonly verdict_seconds: F64,  // After this the stars fly on a little, to say goodbye.
-  pub readonly verdict_year: F64,  // Unlike the ending's years, it isn't rounded.
-  shots: List<Region> = [],  // What the camera looks at, for each `shot_seconds` of the film.
-  whole_dance: Region = aiming_region,
-  closing_seconds: F64 = longest_closing,  // How long the camera takes to pull back to that.
+  pub readonly verdict_year: F64,     // Unlike the ending's years, it isn't rounded.
+  pub readonly camera_path: CameraPath,
 }
   claim @frames.size > 0
 
 const steps_per_second = 40.0
-const shot_seconds = 0.6
-const closest_view = 16.0
-const longest_closing = 1.8
-
-// The stars are meeting while they're all within this many AU of each other. The camera stays near
-// for that until this year, which leaves an undecided film the time to pull back.
-const meeting_spread = 30.0
-const last_close_year = 2900.0
 
 pub fn Film.new(encounter: Encounter) -> Film {
   spec verdict = encounter.earlier.size
@@ -57,15 +47,8 @@ pub fn Film.new(encounter: Encounter) -> Film {
   if encounter.outcome is not :undecided { add_goodbye(edit frames, encounter.last) }
 
   verdict_year = min(encounter.last.years, clock_years)
-  var film = Film { frames, ending: encounter.ending(), verdict_seconds, verdict_year }
-  shot_count = (film.seconds() / shot_seconds).to_int_clamped(low: 0) + 3
-  film.shots = List.filled_by(shot_count, i => {
-    film.region_between(F64(i - 2) * shot_seconds, F64(i + 1) * shot_seconds)
-  })
-
-  film.whole_dance = film.region_between(0.0, film.seconds())
-  film.closing_seconds = min(longest_closing, film.seconds() - film.last_meeting_seconds())
-  film
+  camera_path = CameraPath(frames)
+  Film { frames, ending: encounter.ending(), verdict_seconds, verdict_year, camera_path }
 }
 
 fn add_frame(edit frames: List<Frame>, sky: Sky) {
@@ -77,7 +60,7 @@ fn add_frame(edit frames: List<Frame>, sky: Sky) {
 // passes down. The film hurries while a star is far out, and as it grows long.
 fn pause_after(frame: Frame, next: Sky) -> F64 {
   weight = 0.6 + min(next.years - frame.sky.years, 1.0) * 1.3
-  hurry = max(1.0, spread(next) / 60.0).powi(2) * (1.0 + frame.seconds / 15.0)
+  hurry = max(1.0, next.spread() / 60.0).powi(2) * (1.0 + frame.seconds / 15.0)
   max(weight / (steps_per_second * hurry), least_pause(frame.sky, next))
 }
 
@@ -85,13 +68,8 @@ fn pause_after(frame: Frame, next: Sky) -> F64 {
 // whole shot to get twice as far apart or twice as near, and a meeting never shares one with a far
 // flight.
 fn least_pause(sky: Sky, next: Sky) -> F64 {
-  growth = max(spread(next), meeting_spread) / max(spread(sky), meeting_spread)
+  growth = max(next.spread(), meeting_spread) / max(sky.spread(), meeting_spread)
   growth.log2().abs() * shot_seconds
-}
-
-fn spread(sky: Sky) -> F64 {
-  (red, gold, blue) = (sky.red.position, sky.gold.position, sky.blue.position)
-  max((red - gold).length(), max((gold - blue).length(), (blue - red).length()))
 }
 
 // The goodbye always lasts two seconds, and slows to a stop.
@@ -104,7 +82,7 @@ fn add_goodbye(edit frames: List<Frame>, last: Sky) {
   }
 
   var skies: List<Sky> = [step(last, last.energy())]
-  while skies.size < 300 and spread(skies[skies.size - 1]) < 1.7 * spread(last) {
+  while skies.size < 300 and skies[skies.size - 1].spread() < 1.7 * last.spread() {
     invariant every i in 1..skies.size { identical(skies[i], step(skies[i - 1], last.energy())) }
 
     skies.push(step(skies[skies.size - 1], last.energy()))
@@ -162,39 +140,4 @@ pub fn Film.position_in_year(self, year: F64, star: Star) -> Vector {
   after = @frames.get(index + 1)?.sky else return before.body(star).position
   fraction = (year - before.years) / (after.years - before.years)
   before.body(star).position.toward(after.body(star).position, fraction)
-}
-
-fn Film.region_between(self, from: F64, to: F64) -> Region {
-  var region = Region.around(Vector {}, closest_view)
-  for frame in @frames[
-    index_at_second(@frames, from)..min(index_at_second(@frames, to) + 2, @frames.size)
-  ] {
-    region = region.holding(frame.sky)
-  }
-
-  region
-}
-
-fn Film.last_meeting_seconds(self) -> F64 {
-  meeting = @frames.last_where(
-    frame => frame.sky.years <= last_close_year and spread(frame.sky) <= meeting_spread
-  )
-  meeting?.seconds else 0.0
-}
-
-// The camera glides along a spline through three shots, each of which holds the stars at this time.
-// It sets out from the aiming view, and at the end pulls back to show every trail.
-pub fn Film.region_at(self, seconds: F64) -> Region {
-  index = (seconds / shot_seconds).to_int_clamped(0, @shots.size - 3)
-  fraction = seconds / shot_seconds - F64(index)
-  entering = @shots[index].toward(@shots[index + 1], 0.5 + fraction / 2.0)
-  leaving = @shots[index + 1].toward(@shots[index + 2], fraction / 2.0)
-  following = aiming_region.toward(entering.toward(leaving, fraction), ease(seconds / 1.2))
-  following.toward(@whole_dance, ease(1.0 - (@seconds() - seconds) / @closing_seconds))
-}
-
-// Rises smoothly from 0 to 1.
-fn ease(progress: F64) -> F64 {
-  x = progress.clamp(0.0, 1.0)
-  x * x * (3.0 - 2.0 * x)
 }

@@ -47,6 +47,12 @@ pub fn Sky.others(self, star: Star) -> (Body, Body) {
 
 pub fn Sky.mass(self) -> F64 { @red.mass + @gold.mass + @blue.mass }
 
+// The distance between the two stars that are furthest apart.
+pub fn Sky.spread(self) -> F64 {
+  (red, gold, blue) = (@red.position, @gold.position, @blue.position)
+  max((red - gold).length(), max((gold - blue).length(), (blue - red).length()))
+}
+
 pub fn Sky.kinetic_energy(self) -> F64 {
   @red.kinetic_energy() + @gold.kinetic_energy() + @blue.kinetic_energy()
 }

@@ -41,7 +41,7 @@ test "each star's trail follows its own path in its own color, and none is drawn
   throw_and_skip(tab, "-4", "5")
   film = Film(Encounter(:twins, Aim { angle: -4000, speed: 5000 }))
   box = tab.bounding_box(helpers.sky)
-  at_end = Camera.showing(film.region_at(film.seconds()), box.width, box.height)
+  at_end = Camera.showing(film.camera_path.region_at(film.seconds()), box.width, box.height)
   for star in Star.all {
     var checked = 0
     for i in 8..film.frames.size by 25 {
@@ -55,7 +55,7 @@ test "each star's trail follows its own path in its own color, and none is drawn
   }
 
   tab.type("Place in the encounter", "0")
-  at_start = Camera.showing(film.region_at(0.0), box.width, box.height)
+  at_start = Camera.showing(film.camera_path.region_at(0.0), box.width, box.height)
   expect star_for(color_near(tab, at_start.pixel_of(film.frames[30].sky.blue.position))) is none
 }
 
@@ -75,7 +75,7 @@ fn slide_to(year: F64, tab: BrowserTab, film: Film) -> F64 {
 
 fn camera_at(seconds: F64, tab: BrowserTab, film: Film) -> Camera {
   box = tab.bounding_box(helpers.sky)
-  Camera.showing(film.region_at(seconds), box.width, box.height)
+  Camera.showing(film.camera_path.region_at(seconds), box.width, box.height)
 }
 
 // Whether there's a bright ring of this star's color round a point, and nothing as bright at it.
@@ -193,7 +193,7 @@ test "in a fast throw, the stars are drawn apart as they meet, with their trails
   expect verdict(tab).first() == "Undecided" and year_on_clock(tab) == 3000
 }
 
-// The tests of the camera, in film.tests, take this for granted.
+// The tests of the camera, in camera.tests, take this for granted.
 test "in a window of 1,280 by 800, the sky is at most 754 pixels wide and at least 360 high" {
   box = open_sized(1280, each(false, true), height: 800).bounding_box(helpers.sky)
   expect box.width <= 754.0 and box.height >= 360.0
