@@ -1,9 +1,10 @@
-// An encounter as it's shown. The whole of it is worked out first, so the frame rate, pauses and
-// rewinding can't change what happens.
-import ./camera { CameraPath, meeting_spread, shot_seconds }
+// An encounter as it's shown, and what's on show at each moment. The whole of it is worked out
+// first, so the frame rate, pauses and rewinding can't change what happens.
+import ./camera { CameraPath }
 import ./encounter { Encounter, Ending, clock_years }
 import ./frames { Frame, index_at_second, index_in_year }
 import ./motion { step }
+import ./pacing { paced_frames }
 import ./sky { Sky, Star }
 import ./vector { Vector }
 
@@ -15,8 +16,6 @@ pub type Film {
   pub readonly camera_path: CameraPath,
 }
   claim @frames.size > 0
-
-const steps_per_second = 40.0
 
 pub fn Film.new(encounter: Encounter) -> Film {
   spec verdict = encounter.earlier.size
@@ -40,64 +39,11 @@ pub fn Film.new(encounter: Encounter) -> Film {
     identical(result.frames[i].sky, step(result.frames[i - 1].sky, encounter.last.energy()))
   }
 
-  var frames = List<Frame>()
-  for sky in encounter.earlier { add_frame(edit frames, sky) }
-  add_frame(edit frames, encounter.last)
-  verdict_seconds = frames[frames.size - 1].seconds
-  if encounter.outcome is not :undecided { add_goodbye(edit frames, encounter.last) }
-
+  frames = paced_frames(encounter)
+  verdict_seconds = frames[encounter.earlier.size].seconds
   verdict_year = min(encounter.last.years, clock_years)
   camera_path = CameraPath(frames)
   Film { frames, ending: encounter.ending(), verdict_seconds, verdict_year, camera_path }
-}
-
-fn add_frame(edit frames: List<Frame>, sky: Sky) {
-  seconds = if frames.last() is some(last) { last.seconds + pause_after(last, sky) } else { 0.0 }
-  frames.push(Frame { seconds, sky })
-}
-
-// Steps are short while stars are close, so giving each some time of its own slows the close
-// passes down. The film hurries while a star is far out, and as it grows long.
-fn pause_after(frame: Frame, next: Sky) -> F64 {
-  weight = 0.6 + min(next.years - frame.sky.years, 1.0) * 1.3
-  hurry = max(1.0, next.spread() / 60.0).powi(2) * (1.0 + frame.seconds / 15.0)
-  max(weight / (steps_per_second * hurry), least_pause(frame.sky, next))
-}
-
-// The camera looks a few shots ahead and behind. So however the film hurries, the stars take a
-// whole shot to get twice as far apart or twice as near, and a meeting never shares one with a far
-// flight.
-fn least_pause(sky: Sky, next: Sky) -> F64 {
-  growth = max(next.spread(), meeting_spread) / max(sky.spread(), meeting_spread)
-  growth.log2().abs() * shot_seconds
-}
-
-// The goodbye always lasts two seconds, and slows to a stop.
-fn add_goodbye(edit frames: List<Frame>, last: Sky) {
-  proved require frames.size > 0 and identical(frames[frames.size - 1].sky, last)
-  claim frames.size > (old frames).size
-  claim every i in 0..(old frames).size { identical(frames[i], (old frames)[i]) }
-  claim every i in (old frames).size..frames.size {
-    identical(frames[i].sky, step(frames[i - 1].sky, last.energy()))
-  }
-
-  var skies: List<Sky> = [step(last, last.energy())]
-  while skies.size < 300 and skies[skies.size - 1].spread() < 1.7 * last.spread() {
-    invariant every i in 1..skies.size { identical(skies[i], step(skies[i - 1], last.energy())) }
-
-    skies.push(step(skies[skies.size - 1], last.energy()))
-  }
-
-  start = frames[frames.size - 1].seconds
-  for i, sky in skies {
-    invariant frames.size == (old frames).size + i
-    invariant every k in (old frames).size..frames.size {
-      identical(frames[k].sky, skies[k - (old frames).size])
-    }
-
-    left = 1.0 - F64(i + 1) / F64(skies.size)
-    frames.push(Frame { seconds: start + 2.0 * (1.0 - left.sqrt()), sky })
-  }
 }
 
 pub fn Film.seconds(self) -> F64 { @frames[@frames.size - 1].seconds }
