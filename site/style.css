@@ -47,12 +47,6 @@ body { background: none; }
 
 .swatch { display: inline-block; flex: none; width: 0.7rem; height: 0.7rem; border-radius: 50%; }
 
-/* A notice may hold a link, which has no spaces to break at. */
-.toast { overflow-wrap: anywhere; pointer-events: auto; }
-
-/* The gap above a notice mustn't take a tap that's meant for what shows through it. */
-.toasts { pointer-events: none; }
-
 @media (max-width: 60rem) {
   .page { padding-inline: 0.75rem; }
   .ballroom { grid-template: none / minmax(0, 1fr); }
@@ -70,8 +64,5 @@ body { background: none; }
 }
 
 @media (max-width: 36rem) { :root { --playback-strip: 2.75rem; } }
-
-/* Stet's own notice that nothing could be saved would lie over a link's Throw. */
-@media (max-width: 36rem) and (orientation: portrait) { #notices { top: 0.25rem; bottom: auto; } }
 
 @media (max-width: 24rem) { .page [role="tab"] { font-size: 0.85rem; } }

@@ -2,7 +2,6 @@ import icons { Icon }
 import site
 import widgets/dialog
 import widgets/tabs
-import widgets/toasts
 import widgets/tooltips
 import ./erasing
 import ./game
@@ -10,6 +9,7 @@ import ./ghost
 import ./keys
 import ./logbook
 import ./nudging
+import ./phone
 import ./scrolling
 import ./sharing
 import ./surveyor
@@ -88,7 +88,7 @@ view Page() {
     </main>
     <Shield/>
     <dialog.ConfirmDialog/>
-    <toasts.ToastList style.margin-bottom="{sharing.notice_lift}px"/>
+    <phone.Notices/>
     <tooltips.Tooltips/>
   </div>
 }

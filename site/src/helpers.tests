@@ -135,6 +135,7 @@ pub const no_ghost = "No ghost. Pin a dance at its verdict."
 pub const red_ghost = "Ghost: Stole red -4.000° at 7.000 km/s"
 pub const gold_ghost = "Ghost: Stole gold -14.000° at 2.500 km/s"
 pub const tightened_ghost = "Ghost: Tightened 18.500° at 2.400 km/s"
+pub const tightened_link = "/?throw=twins_18501_2400&ghost=18500_2400"
 
 pub fn throw_and_pin(tab: BrowserTab, degrees: Str, speed: Str) {
   throw_and_skip(tab, degrees, speed)

@@ -1,21 +1,13 @@
 // Links to a throw. Opening one only sets the aim and pins any ghost, so the throw is still the
 // visitor's to make.
 import browser
-import page
 import router
 import widgets/toasts
 import ./game
 import ./ghost
 import ./logbook
+import ./phone
 import ./rules/link { ghost_code, link_code, read_ghost_code, read_link_code }
-import ./scrolling
-
-const upright_phone = "(max-width: 36rem) and (orientation: portrait)"
-
-// How many pixels above their usual place the notices are held.
-pub var notice_lift = 0.0
-
-var is_uncovering_throw = false
 
 pub fn follow_link() {
   // It pins the ghost that was read, for the link's own couple, and no other.
@@ -38,7 +30,7 @@ pub fn follow_link() {
 
   game.set_couple(couple)
   game.set_aim(aim)
-  @is_uncovering_throw = Window.matches_media(upright_phone)
+  phone.uncover_throw()
   match read_ghost_code(aim, router.query("ghost")) {
     :absent => toasts.show("Someone has lined up this throw for you. Press Throw to see it.")
     :unreadable => toasts.show("That link's ghost couldn't be read.", kind: :warning)
@@ -50,30 +42,6 @@ pub fn follow_link() {
       router.replace("?throw={code}")
     }
   }
-}
-
-// On an upright phone, Throw is below the screen or just where notices go. So it's scrolled into
-// view, and the link's notice is kept off it.
-task uncover_throw {
-  run while @is_uncovering_throw
-
-  _ = await Window.next_frame()  // By then, a reload has put the page back where it was.
-  scrolling.bring_into_view("throw", block: :end)
-  lift_notices()
-  window.on_scroll(_ => lift_notices())
-
-  // That's the oldest, so this waits for it to go.
-  await Window.wait_for_match(".toast:last-child")
-  @notice_lift = 0.0
-  @is_uncovering_throw = false
-}
-
-// They're lifted only while they would lie over Throw.
-fn lift_notices() {
-  button = page.rect("#throw") else panic("Throw is always drawn")
-  notices = page.rect(".toasts") else return
-  is_covered = button.overlaps(page.Rect { ..notices, y: notices.y + @notice_lift })
-  @notice_lift = if is_covered { F64(Window.size().1) - button.y } else { 0.0 }
 }
 
 pub action copy_link() {

@@ -4,7 +4,7 @@
 .dial .input input { min-width: 0; text-align: right; font-variant-numeric: tabular-nums; }
 .dial .input:has([aria-invalid="true"]) { border-color: #ff5468; outline-color: #ff5468; }
 .dial [type="range"] { grid-column: 1 / -1; width: 100%; }
-.throw { height: 3.25rem; padding-inline: 2rem; font-size: 1.1rem; scroll-margin-bottom: 0.75rem; }
+.throw { height: 3.25rem; padding-inline: 2rem; font-size: 1.1rem; }
 
 /* It appears as a press takes the focus from its field, so it mustn't move what's being pressed. */
 .advice { position: absolute; right: 0; bottom: calc(100% + 3px); pointer-events: none; }
