@@ -9,9 +9,9 @@ import ./ghost
 import ./keys
 import ./logbook
 import ./nudging
-import ./phone
-import ./scrolling
+import ./phone { Notices }
 import ./sharing
+import ./shield { Shield }
 import ./surveyor
 import ./views/controls { Controls }
 import ./views/couples { CoupleTabs }
@@ -20,7 +20,6 @@ import ./views/help { Help }
 import ./views/map { AimMap }
 import ./views/nudges { Nudges }
 import ./views/pinned { Pinned }
-import ./views/shield { Shield }
 import ./views/stage { Stage }
 import ./views/throws { Throws }
 import ./sling
@@ -55,10 +54,10 @@ view Page() {
   <div
     class="page dark"
     on.keydown={
-      scrolling.note_key()
+      shield.note_key()
       keys.press(event)
     }
-    on.pointerdown={scrolling.note_press(event)}
+    on.pointerdown={shield.note_press(event)}
   >
     <header>
       <h1>"Cutting In on Stars"</h1>
@@ -88,7 +87,7 @@ view Page() {
     </main>
     <Shield/>
     <dialog.ConfirmDialog/>
-    <phone.Notices/>
+    <Notices/>
     <tooltips.Tooltips/>
   </div>
 }

@@ -52,7 +52,8 @@ pub fn move(event: PointerEvent) {
 pub fn lift(event: PointerEvent) {
   if not @pointers.lift(event) { return }
 
-  // The second half of a double tap may miss the dot whose film the first half started.
+  // The second half of a double tap may miss the dot whose film the first half started, and aim at
+  // the gap. If that film scrolled the page, the shield takes it. This is for when it didn't.
   if not (@taps.is_double(event) and game.is_playing) { choose(probe_of(event)) }
 }
 
