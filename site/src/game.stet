@@ -27,7 +27,7 @@ pub live has_verdict = @film is some(shown) and @seconds >= shown.verdict_second
 
 pub live dots = logbook.dots(@couple)
 pub live own_dots = logbook.own_dots(@couple)
-pub live throw_count = @dots.size + if logbook.dot_in_flight is none { 0 } else { 1 }
+pub live throw_count = @dots.size + if logbook.dancing_dot is none { 0 } else { 1 }
 pub live winners = Map.of(Goal.all, goal => (goal, goal.winner(@own_dots)))
 pub live goals_won_here = Goal.all.filter(goal => @winners[goal]?.aim == @aim)
 
@@ -49,9 +49,9 @@ pub fn leave_field(field: Field) { @fields.finish(field) }
 
 pub fn set_couple(new_couple: Couple) { show(Scene.aiming(new_couple, @aim)) }
 
-// Moving on tells the ending of any throw that was being watched. Starting its film again doesn't.
+// A throw stops dancing when the player moves on, but not when its film starts again.
 fn show(take next: Scene) {
-  if next.film is none or next.couple != @couple or next.aim != @aim { logbook.tell_ending() }
+  if next.film is none or next.couple != @couple or next.aim != @aim { logbook.stop_dancing() }
   @is_playing = next.film is not none
   @seconds = 0.0
   @scene = next
@@ -127,7 +127,7 @@ pub fn seek(to: F64) {
   @seconds = to.clamp(0.0, shown.seconds())
   if @seconds == shown.seconds() { @is_playing = false }
   if @has_verdict and not had_verdict {
-    logbook.tell_ending()
+    logbook.stop_dancing()
     correct_dots(@couple, @aim, shown.ending)
   }
 }

@@ -43,7 +43,7 @@ data Model {
   throws: List<Dot> = [],
   surveyed: List<Int> = [0, 0, 0],
   linked: List<Dot> = [],    // The dots that links added, which are counted as surveyed.
-  is_dancing: Bool = false,  // The last throw's ending hasn't been told.
+  is_dancing: Bool = false,  // The last throw's ending is still kept quiet.
   ghosts: List<Dot?> = [none, none, none],
 }
 
@@ -70,7 +70,7 @@ fn shown_count(tab: BrowserTab) -> Int { number_in(throw_count(tab).cut(' ').0) 
 // Makes a move on the page and in the model, if the page offers it. `pick` makes any choice.
 fn make_move(move: Move, pick: Int, tab: BrowserTab, edit model: Model) {
   here = model.throws_here()
-  told = if model.is_dancing { here.size - 1 } else { here.size }
+  listed = if model.is_dancing { here.size - 1 } else { here.size }
   match move {
     :throw => {
       chosen = aims[pick % aims.size]
@@ -86,9 +86,9 @@ fn make_move(move: Move, pick: Int, tab: BrowserTab, edit model: Model) {
       expect verdict(tab).last() == story(here[here.size - 1].ending)
     }
     :replay => {
-      if told == 0 { return }
-      click_and_skip(tab, css(".throws li:nth-child({here.size - pick % told}) button"))
-      expect verdict(tab).last() == story(here[pick % told].ending)
+      if listed == 0 { return }
+      click_and_skip(tab, css(".throws li:nth-child({here.size - pick % listed}) button"))
+      expect verdict(tab).last() == story(here[pick % listed].ending)
     }
     :choose_on_map => {
       // Every throw that's been made has a dot to choose, whatever the page is doing.
@@ -123,7 +123,7 @@ fn make_move(move: Move, pick: Int, tab: BrowserTab, edit model: Model) {
       }
     }
     :start_over => {
-      if told == 0 { return }
+      if listed == 0 { return }
       clear(tab, "Start over")
       erased = model.couple
       model.throws.retain(dot => dot.couple != erased)
@@ -150,19 +150,19 @@ fn make_move(move: Move, pick: Int, tab: BrowserTab, edit model: Model) {
       }
     }
     :pin => {
-      if told == 0 { return }
+      if listed == 0 { return }
       make_move(:replay, pick, tab, edit model)
       tab.click("Pin as ghost")
-      model.ghosts[Int(model.couple)] = here[pick % told]
+      model.ghosts[Int(model.couple)] = here[pick % listed]
     }
     :unpin => {
       if model.ghosts[Int(model.couple)].take() is not none { tab.click("Unpin") }
       return
     }
     :nudge => {
-      if told == 0 { return }
+      if listed == 0 { return }
       make_move(:replay, pick, tab, edit model)
-      from = here[pick % told]
+      from = here[pick % listed]
       tab.type("Step", "1")
       if from.aim.speed == 19_000 {
         expect tab.is_disabled("Faster")

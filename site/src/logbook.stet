@@ -8,38 +8,43 @@ import ./rules/dots { Dot, Thrower, Volley, copies, dots_of }
 import ./rules/encounter { Ending }
 import ./rules/shelf
 import ./rules/shelf {
-  dot_under, has_dot_at, is_saved, is_erased, next_volley, own_volleys, times_told, told_volleys,
+  all_but_dancing, has_dot_at, is_erased, is_saved, next_volley, own_volleys, times_listed,
 }
 
 live saved = storage.records<Volley>("volleys-1")
 
-// A throw is saved as it's made, but its ending is kept quiet while the player is watching it.
-var secret_key: Text? = none
+// A throw is saved as it's made. It's then *dancing* until its verdict, or until the player moves
+// on, and is kept out of the lists so that nothing gives its ending away.
+var dancing_key: Text? = none
 
-live told = told_volleys(@saved.all, @secret_key)
+live listed = all_but_dancing(@saved.all, @dancing_key)
 
-pub live dot_in_flight = dot_under(@saved.all, @secret_key)
+pub live dancing_dot = shelf.dancing_dot(@saved.all, @dancing_key)
 
 // For a moment after the page opens, the lists below lack what was saved on earlier visits.
 pub fn wait_until_loaded() { await until not @saved.is_loading }
 
-// The dots whose endings have been told, oldest first.
+// A couple's dots, apart from the one that's dancing, oldest first.
 pub fn dots(couple: Couple) -> List<Dot> {
   claim every dot: Dot {
     copies(dot, result)
-      == if dot.couple == couple { times_told(dot, @saved.all, @secret_key, false) } else { 0 }
+      == if dot.couple == couple {
+        times_listed(dot, @saved.all, @dancing_key, :anyones)
+      } else {
+        0
+      }
   }
 
-  dots_of(@told, couple)
+  dots_of(@listed, couple)
 }
 
 pub fn own_dots(couple: Couple) -> List<Dot> {
   claim every dot: Dot {
     copies(dot, result)
-      == if dot.couple == couple { times_told(dot, @saved.all, @secret_key, true) } else { 0 }
+      == if dot.couple == couple { times_listed(dot, @saved.all, @dancing_key, :own) } else { 0 }
   }
 
-  dots_of(own_volleys(@told), couple)
+  dots_of(own_volleys(@listed), couple)
 }
 
 pub fn dot_at(couple: Couple, aim: Aim) -> Dot? {
@@ -54,9 +59,9 @@ pub fn dot_at(couple: Couple, aim: Aim) -> Dot? {
 pub fn add_throw(dot: Dot) {
   claim save.calls.size == 1
   claim before save(_, volley) { volley.thrower is :player and identical(volley.dots, [dot]) }
-  claim @secret_key is some(secret) and save(key: secret) called
+  claim @dancing_key is some(dancing) and save(key: dancing) called
 
-  @secret_key = add(:player, [dot])
+  @dancing_key = add(:player, [dot])
 }
 
 pub fn add_survey(take found: List<Dot>) {
@@ -110,7 +115,7 @@ pub fn correct(couple: Couple, aim: Aim, ending: Ending) -> Bool {
   has_corrected
 }
 
-pub fn tell_ending() { @secret_key = none }
+pub fn stop_dancing() { @dancing_key = none }
 
 fn add(thrower: Thrower, take new_dots: List<Dot>) -> Text {
   // Each volley is the newest, and has a new random key, so it never replaces another.

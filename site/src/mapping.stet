@@ -16,14 +16,14 @@ data Probe { place: Vector, reach: F64 }
 
 var probe: Probe? = none
 
-// The throw that's being watched is a blank ring. It can be chosen, but its ending can't be read.
-live ring: List<Dot> = if logbook.dot_in_flight is some(dot) { [dot] } else { [] }
+// The dancing dot, as a list to search. It can be chosen, but its ending can't be read.
+live dancing: List<Dot> = if logbook.dancing_dot is some(dot) { [dot] } else { [] }
 
-pub live hovered_dot = told_dot_under_mouse()
+pub live hovered_dot = readable_dot_under_mouse()
 
-fn told_dot_under_mouse() -> Dot? {
+fn readable_dot_under_mouse() -> Dot? {
   dot = try dot_under(try @probe)
-  if @ring.has(dot) { none } else { dot }
+  if @dancing.has(dot) { none } else { dot }
 }
 
 fn probe_of(event: PointerEvent) -> Probe {
@@ -33,9 +33,9 @@ fn probe_of(event: PointerEvent) -> Probe {
   }
 }
 
-// The ring is drawn on top, and then the player's own dots, so they're tried first.
+// The dancing dot is drawn on top, and then the player's own dots, so they're tried first.
 fn dot_under(at: Probe) -> Dot? {
-  if dot_near(@ring, at.place, at.reach, @zoom) is some(dancing) { return dancing }
+  if dot_near(@dancing, at.place, at.reach, @zoom) is some(dot) { return dot }
   if dot_near(game.own_dots, at.place, at.reach, @zoom) is some(own) { return own }
   dot_near(game.dots, at.place, at.reach, @zoom)
 }
@@ -82,7 +82,7 @@ const nominal_size = 100.0
 
 pub fn press_key(event: KeyEvent) {
   if event.key == "Enter" {
-    if dot_near(game.dots + @ring, focus_place(), 2.0, @zoom) is some(dot) { game.replay(dot) }
+    if dot_near(game.dots + @dancing, focus_place(), 2.0, @zoom) is some(dot) { game.replay(dot) }
   } else if gestures.key(event, nominal_size, nominal_size) is some(motion) {
     event.prevent_default()
     follow(motion, nominal_size)

@@ -33,14 +33,14 @@ test "each throw's dot is at its aim, in its ending's color, and is counted in t
   ]
 }
 
-test "a dot is a blank ring until its verdict" {
+test "a dancing dot is drawn as a blank ring, until its verdict" {
   tab = open_page()
   throw_at(tab, "-4", "5")
   wait(1s)
-  expect throw_count(tab) == "1 throw" and tab.count(css(".in-flight")) == 1
+  expect throw_count(tab) == "1 throw" and tab.count(css(".dancing")) == 1
   expect map_color(tab, on_map(tab, -4.0, 5.0)) == "clear"
   wait(8s)
-  expect throw_count(tab) == "1 throw" and tab.count(css(".in-flight")) == 0
+  expect throw_count(tab) == "1 throw" and tab.count(css(".dancing")) == 0
   expect map_color(tab, on_map(tab, -4.0, 5.0)) == "#ff5468"
 }
 
@@ -72,7 +72,7 @@ test "pointing at a dot gives its years, and its orbit if it has a pair" {
   }
 }
 
-test "choosing the blank ring starts its dance again, and keeps its ending quiet" {
+test "choosing the dancing dot starts its dance again, and keeps its ending quiet" {
   tab = open_page()
   throw_and_skip(tab, "20", "12")
   throw_at(tab, "-30.003", "2.001")

@@ -6,50 +6,56 @@ import ./dots { Dot, Thrower, Volley, copies }
 
 pub type Shelf = Map<Text, Volley>
 
-// How many times a dot has been saved, apart from under the secret key.
-pub spec fn times_told(dot: Dot, shelf: Shelf, secret_key: Text?, only_own: Bool) -> Int {
+// Which dots a claim counts: a survey's and the player's, or just the player's.
+pub type Whose = anyones | own
+
+// How many times a dot has been saved, apart from the throw that's still dancing.
+pub spec fn times_listed(dot: Dot, shelf: Shelf, dancing_key: Text?, whose: Whose) -> Int {
   shelf.entry_list()
-    .sum(entry => if entry.key == secret_key { 0 } else { times_in(dot, entry.value, only_own) })
+    .sum(entry => if entry.key == dancing_key { 0 } else { times_in(dot, entry.value, whose) })
 }
 
-pub spec fn times_in(dot: Dot, volley: Volley, only_own: Bool) -> Int {
-  if only_own and volley.thrower is not :player { 0 } else { copies(dot, volley.dots) }
+pub spec fn times_in(dot: Dot, volley: Volley, whose: Whose) -> Int {
+  if whose is :own and volley.thrower is not :player { 0 } else { copies(dot, volley.dots) }
 }
 
-// The volleys whose endings have been told, which is all but the secret one, oldest first.
-pub fn told_volleys(shelf: Shelf, secret_key: Text?) -> List<Volley> {
+// Every volley but the throw that's still dancing, oldest first.
+pub fn all_but_dancing(shelf: Shelf, dancing_key: Text?) -> List<Volley> {
   claim every i in 1..result.size { result[i - 1].number <= result[i].number }
   claim every dot: Dot {
-    result.sum(volley => copies(dot, volley.dots)) == times_told(dot, shelf, secret_key, false)
+    result.sum(volley => copies(dot, volley.dots))
+      == times_listed(dot, shelf, dancing_key, :anyones)
   }
 
   claim every dot: Dot {
-    result.sum(volley => times_in(dot, volley, true)) == times_told(dot, shelf, secret_key, true)
+    result.sum(volley => times_in(dot, volley, :own)) == times_listed(dot, shelf, dancing_key, :own)
   }
 
-  var told = List<Volley>()
+  var listed = List<Volley>()
   for key, volley in shelf {
-    if key != secret_key { told.push(volley) }
+    if key != dancing_key { listed.push(volley) }
   }
 
   prove identical(
-    told,
-    shelf.entry_list().filter(entry => entry.key != secret_key).map(entry => entry.value),
+    listed,
+    shelf.entry_list().filter(entry => entry.key != dancing_key).map(entry => entry.value),
   )
-  told.sort_by(volley => volley.number)
-  told
+  listed.sort_by(volley => volley.number)
+  listed
 }
 
 pub fn own_volleys(volleys: [Volley]) -> List<Volley> {
   claim every dot: Dot {
     result.sum(volley => copies(dot, volley.dots))
-      == volleys.sum(volley => times_in(dot, volley, true))
+      == volleys.sum(volley => times_in(dot, volley, :own))
   }
 
   volleys.filter(volley => volley.thrower is :player)
 }
 
-pub fn dot_under(shelf: Shelf, key: Text?) -> Dot? { (try shelf.get(try key)).dots.first() }
+pub fn dancing_dot(shelf: Shelf, dancing_key: Text?) -> Dot? {
+  (try shelf.get(try dancing_key)).dots.first()
+}
 
 // A dot that's saved at this aim on this couple's map, whoever threw it.
 pub fn dot_at(shelf: Shelf, couple: Couple, aim: Aim) -> Dot? {
@@ -96,7 +102,7 @@ pub proof fn saving_adds_each_dot_once(
   key: Text,
   volley: Volley,
   dot: Dot,
-  only_own: Bool,
+  whose: Whose,
 ) {
   require not before.has(key)
   require is_permutation(
@@ -104,12 +110,12 @@ pub proof fn saving_adds_each_dot_once(
     before.entry_list() + [MapEntry { key, value: volley }],
   )
 
-  claim times_told(dot, after, none, only_own)
-    == times_told(dot, before, none, only_own) + times_in(dot, volley, only_own)
+  claim times_listed(dot, after, none, whose)
+    == times_listed(dot, before, none, whose) + times_in(dot, volley, whose)
 
-  // While it's secret it adds nothing, and is the dot in flight.
-  claim times_told(dot, after, key, only_own) == times_told(dot, before, none, only_own)
-  claim identical(dot_under(after, key), volley.dots.first())
+  // While it's dancing it adds nothing to the list, and is the dancing dot.
+  claim times_listed(dot, after, key, whose) == times_listed(dot, before, none, whose)
+  claim identical(dancing_dot(after, key), volley.dots.first())
 }
 
 pub spec fn is_erased(volley: Volley, couple: Couple, keeps_own: Bool) -> Bool {
@@ -125,16 +131,16 @@ pub proof fn erasing_leaves_the_rest(
   couple: Couple,
   keeps_own: Bool,
   dot: Dot,
-  only_own: Bool,
+  whose: Whose,
 ) {
   require is_permutation(
     after.entry_list(),
     before.entry_list().filter(entry => not is_erased(entry.value, couple, keeps_own)),
   )
 
-  left = times_told(dot, after, none, only_own)
+  left = times_listed(dot, after, none, whose)
   claim if dot.couple == couple {
-    left == if keeps_own { times_told(dot, before, none, true) } else { 0 }
+    left == if keeps_own { times_listed(dot, before, none, :own) } else { 0 }
   }
 
   claim if dot.couple != couple
@@ -143,6 +149,6 @@ pub proof fn erasing_leaves_the_rest(
           every b in volley.dots { a.couple == b.couple }
         }
       }) {
-    left == times_told(dot, before, none, only_own)
+    left == times_listed(dot, before, none, whose)
   }
 }

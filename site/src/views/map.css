@@ -27,7 +27,7 @@ canvas.over-dot { cursor: pointer; }
 .marker { width: 14px; height: 14px; translate: -50% -50%; border-radius: 50%; }
 .hovered { border: 2px solid white; box-shadow: 0 0 0 2px #05060f; }
 .ghost-mark { width: 20px; height: 20px; border: 2px solid white; border-radius: 0; outline: 1.5px solid #05060f; rotate: 45deg; }
-.in-flight { border: 2px dashed white; background: #05060f; }
+.dancing { border: 2px dashed white; background: #05060f; }
 
 /* Four ticks, which leave the dot between them in view. */
 .crosshair {

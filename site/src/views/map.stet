@@ -100,7 +100,7 @@ view Overlay() {
   }
   <Marker kind="crosshair" aim={game.aim}/>
   if ghost.dot is some(dot) { <Marker kind="ghost-mark" aim={dot.aim}/> }
-  if logbook.dot_in_flight is some(dot) { <Marker kind="in-flight" aim={dot.aim}/> }
+  if logbook.dancing_dot is some(dot) { <Marker kind="dancing" aim={dot.aim}/> }
   if mapping.hovered_dot is some(dot) {
     <Marker kind="hovered" aim={dot.aim}/>
     <div class="readout">

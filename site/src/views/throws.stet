@@ -19,7 +19,7 @@ pub view Throws() {
       }
     </div>
     <ol>
-      if logbook.dot_in_flight is some(dot) {
+      if logbook.dancing_dot is some(dot) {
         <li class="line muted">
           <span class="swatch"></span><span>"Dancing…"</span>" "<small>{aim_text(dot.aim)}</small>
         </li>
