@@ -78,28 +78,11 @@ pub fn dots_of(volleys: [Volley], couple: Couple) -> List<Dot> {
       == if dot.couple == couple { volleys.sum(volley => copies(dot, volley.dots)) } else { 0 }
   }
 
+  // They're in the volleys' order, so a later volley's come last and move no others.
+  claim identical(
+    result,
+    volleys.flat_map(volley => volley.dots).filter(dot => dot.couple == couple),
+  )
+
   volleys.flat_map(volley => volley.dots_for(couple))
-}
-
-// A throw adds its own dot to its own couple's map, and changes nothing else on any map. That's so
-// even if the same aim has been thrown before.
-pub proof fn a_throw_adds_one_dot(before: [Volley], after: [Volley], volley: Volley, dot: Dot) {
-  require identical(after, before + [volley]) and identical(volley.dots, [dot])
-  claim identical(dots_of(after, dot.couple), dots_of(before, dot.couple) + [dot])
-  claim every other: Couple {
-    other == dot.couple or identical(dots_of(after, other), dots_of(before, other))
-  }
-}
-
-// The same goes for each of a survey's throws.
-pub proof fn a_survey_adds_one_dot_each(
-  before: [Volley],
-  after: [Volley],
-  volley: Volley,
-  couple: Couple,
-  aims: [Aim],
-) {
-  require identical(after, before + [volley]) and identical(volley.dots, throw_each(couple, aims))
-  claim identical(dots_of(after, couple), dots_of(before, couple) + volley.dots)
-  claim dots_of(after, couple).size == dots_of(before, couple).size + aims.size
 }

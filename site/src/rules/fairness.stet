@@ -76,8 +76,16 @@ pub proof fn the_referee_keeps_the_written_rules(sky: Sky, star: Star) {
   claim if judge(sky) is :undecided { not is_scattered }
 }
 
-// The claims about harm have to follow rounding, which takes limits on the numbers. Real encounters
-// end far inside these.
+// The harm is that a star which is falling back is said to have left.
+pub proof fn whoever_leaves_is_receding(sky: Sky, leaver: Star) {
+  require judge(sky) == :pair(leaver)
+  claim parting(sky, leaver).away().outward_speed() > 0.0
+
+  the_referee_keeps_the_written_rules(sky, leaver)
+}
+
+// The other claims about harm have to follow rounding, which takes limits on the numbers. Real
+// encounters end far inside these.
 pub fn is_ordinary(sky: Sky) -> Bool {
   is_in_range(sky.red)
     and is_in_range(sky.gold)

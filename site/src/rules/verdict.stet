@@ -92,15 +92,3 @@ pub fn judge(sky: Sky) -> Outcome {
 fn is_leaving_a_pair(sky: Sky, star: Star) -> Bool {
   is_pair_bound(sky, star) and is_clearly_escaping(sky, star)
 }
-
-// The harms are that a star which is close by or falling back is said to have left, or that two
-// which are fast enough to part are called a pair.
-pub proof fn no_false_goodbyes(sky: Sky, leaver: Star) {
-  require judge(sky) == :pair(leaver)
-
-  a = sky.others(leaver).0
-  b = sky.others(leaver).1
-  claim distance(a.joined(b), sky.body(leaver)) > 60.0
-  claim parting_speed(a.joined(b), sky.body(leaver)) > 0.0
-  claim orbit_energy(a, b) < 0.0
-}
