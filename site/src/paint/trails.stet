@@ -5,7 +5,7 @@ import ../rules/film { Film }
 import ../rules/frames { Frame, index_at_second, index_in_year }
 import ../rules/sky { Star }
 import ../rules/vector { Vector }
-import ./pen { Pen, line }
+import ./pen { Pen, line, pixel_ratio }
 import ./stars { paint_backdrop, paint_hollow_star, paint_star, tint }
 
 // The glow is drawn in this many layers, each of which starts this many frames after the last.
@@ -41,7 +41,7 @@ fn paint_ghost(pen: Pen, camera: Camera, ghost: Film, year: F64) {
   frames = ghost.frames[..index_in_year(ghost.frames, reached) + 1]
 
   // A sharp screen's pixel is so fine that a fainter line would be lost.
-  opacity = if window.device_pixel_ratio > 1.5 { 0.48 } else { 0.35 }
+  opacity = if pixel_ratio() > 1.5 { 0.48 } else { 0.35 }
   for star in Star.all {
     now = ghost.position_in_year(reached, star)
     paint_hairline(pen, path(camera, frames, now, star), tint(star, opacity))
@@ -53,7 +53,7 @@ fn paint_ghost(pen: Pen, camera: Camera, ghost: Film, year: F64) {
 
 // A line of one pixel is many times quicker to draw than a wider one, and a trail can be long.
 fn paint_hairline(pen: Pen, points: [Vector], color: Str) {
-  pen.line_width = 1.0 / min(window.device_pixel_ratio, 2.0)
+  pen.line_width = 1.0 / pixel_ratio()
   pen.stroke_style = color
   line(pen, points)
 }

@@ -1,35 +1,25 @@
 // The map of aims, with its axes and its legend.
-import browser
 import extra/zoomable/buttons
 import ../game
 import ../ghost
 import ../logbook
 import ../mapping
+import ../paint/canvases { fresh_pen, size_of, watch_size }
 import ../paint/dots { paint_dots }
-import ../paint/pen { fresh_pen, size_of }
 import ../rules/aim { Aim }
 import ../rules/chart {
   across_for, deepest_zoom, degrees_at, down_for, is_in_frame, place_of, speed_at, ticks,
 }
 import ../rules/fate { Fate, count_of, fate_of }
 import ../rules/survey { survey_size }
-import ../rules/vector { Vector }
 import ../rules/wording { aim_text, figures_text }
 import ./survey_buttons { SurveyButtons }
 
-var size: Vector? = none
-
-fn watch_size(canvas: HTMLCanvasElement) {
-  ResizeObserver(_ => @size = size_of(canvas)).observe(canvas)
-}
-
 task paint {
-  restart on @size, mapping.zoom, game.dots
+  restart on size_of(:map), mapping.zoom, game.dots
 
-  await next_draw()
-  pixels = @size else return
-  pen = fresh_pen(document.element("canvas#map"), pixels) else return
-  paint_dots(pen, pixels.x, mapping.zoom, game.dots, game.own_dots)
+  (pen, size) = await fresh_pen(:map) else return
+  paint_dots(pen, size.x, mapping.zoom, game.dots, game.own_dots)
 }
 
 pub view AimMap() {
@@ -67,7 +57,7 @@ view Plot() {
     aria-label="A dot for each throw. Plus and minus zoom, the arrows pan, and Enter replays the dot nearest to your aim."
     class.over-dot={mapping.hovered_dot is not none}
     class.zoomed={mapping.zoom.scale > 1.0}
-    on.mount={watch_size(element)}
+    on.mount={watch_size(:map)}
     on.pointerdown={mapping.press(event)}
     on.pointermove={mapping.move(event)}
     on.pointerup={mapping.lift(event)}

@@ -1,32 +1,22 @@
 // The sky, with the clock and the verdict over it.
-import browser
 import ../game
 import ../ghost
 import ../paint/aiming { paint_aiming }
-import ../paint/pen { fresh_pen, size_of }
+import ../paint/canvases { fresh_pen, size_of, watch_size }
 import ../paint/trails { paint_film }
 import ../rules/encounter { Ending, clock_years }
 import ../rules/fate { fate_of }
-import ../rules/vector { Vector }
 import ../rules/wording { commentary, headline, standing_text, story }
 import ../sling
 import ./playback { Playback }
 
-var size: Vector? = none
-
-fn watch_size(canvas: HTMLCanvasElement) {
-  ResizeObserver(_ => @size = size_of(canvas)).observe(canvas)
-}
-
 task paint {
-  restart on @size, game.couple, game.aim, game.seconds, game.film is none, ghost.dot
+  restart on size_of(:sky), game.couple, game.aim, game.seconds, game.film is none, ghost.dot
 
-  await next_draw()
-  pixels = @size else return
-  pen = fresh_pen(document.element("canvas#sky"), pixels) else return
+  (pen, size) = await fresh_pen(:sky) else return
   match game.film {
-    some(film) => paint_film(pen, pixels, film, game.seconds, ghost.film)
-    none => paint_aiming(pen, pixels, game.couple, game.aim)
+    some(film) => paint_film(pen, size, film, game.seconds, ghost.film)
+    none => paint_aiming(pen, size, game.couple, game.aim)
   }
 }
 
@@ -37,7 +27,7 @@ pub view Stage() {
       role="img"
       aria-label="The three stars"
       class.aiming={sling.can_aim}
-      on.mount={watch_size(element)}
+      on.mount={watch_size(:sky)}
       on.pointerdown={sling.press(event)}
       on.pointermove={sling.move(event)}
       on.pointerup={sling.release(event)}

@@ -8,6 +8,7 @@ import ../rules/couple { Couple }
 import ../rules/encounter { Encounter }
 import ../rules/film { Film }
 import ../rules/sky { Star }
+import ../rules/vector { Vector }
 
 with test_tabs
 
