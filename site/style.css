@@ -6,6 +6,8 @@
   --font-heading: "Iowan Old Style", "Palatino Linotype", Palatino, Georgia, serif;
   --font-size: 14px;
   --line: #232842;
+  --sky-rgb: 5 6 15;
+  --sky: rgb(var(--sky-rgb)); /* paint/dots.stet reads this too. */
   --panel: #10132a;
   --panel-radius: 12px;
   --playback-strip: 0px;

@@ -33,6 +33,14 @@ test "each throw's dot is at its aim, in its ending's color, and is counted in t
   ]
 }
 
+test "a dot of mine has a white rim, and then one in the sky's color" {
+  tab = open_page()
+  tab.resize(1280, 800, pixel_ratio: 2.0)
+  throw_and_skip(tab, "0", "10")
+  (x, y) = on_map(tab, 0.0, 10.0)
+  expect map_color(tab, (x + 5.25, y)) == "#ffffff" and map_color(tab, (x + 6.5, y)) == "#05060f"
+}
+
 test "a dancing dot is drawn as a blank ring, until its verdict" {
   tab = open_page()
   throw_at(tab, "-4", "5")

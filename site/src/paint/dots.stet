@@ -5,6 +5,7 @@ import ../rules/chart { is_in_frame, place_of, typical_spacing }
 import ../rules/dots { Dot }
 import ../rules/fate { Fate, fate_of }
 import ../rules/vector { Vector }
+import ../stylesheet
 import ./pen { Pen, circle }
 
 const own_radius = 5.0
@@ -24,8 +25,9 @@ pub fn paint_dots(pen: Pen, size: F64, zoom: Zoom, dots: [Dot], own_dots: [Dot])
   radius = min(0.3 + 0.38 * size * typical_spacing(marks.map(mark => mark.place)), own_radius)
   for mark in marks { paint_dot(pen, mark.place * size, radius, mark.fate.color) }
 
+  sky_color = stylesheet.variable("--sky")
   for mark in marks_in_frame(own_dots, zoom) {
-    paint_dot(pen, mark.place * size, own_radius + 2.0, "#05060f")
+    paint_dot(pen, mark.place * size, own_radius + 2.0, sky_color)
     paint_dot(pen, mark.place * size, own_radius + 1.0, "white")
     paint_dot(pen, mark.place * size, own_radius - 0.5, mark.fate.color)
   }

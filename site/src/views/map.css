@@ -15,7 +15,7 @@
   overflow: hidden;
   border-radius: 6px;
   outline: 1px solid var(--line);
-  background: #05060f;
+  background: var(--sky);
 }
 
 canvas { position: absolute; inset: 0; width: 100%; height: 100%; cursor: crosshair; touch-action: pan-y; }
@@ -25,9 +25,9 @@ canvas.over-dot { cursor: pointer; }
 
 .marker, .welcome, .readout { position: absolute; pointer-events: none; }
 .marker { width: 14px; height: 14px; translate: -50% -50%; border-radius: 50%; }
-.hovered { border: 2px solid white; box-shadow: 0 0 0 2px #05060f; }
-.ghost-mark { width: 20px; height: 20px; border: 2px solid white; border-radius: 0; outline: 1.5px solid #05060f; rotate: 45deg; }
-.dancing { border: 2px dashed white; background: #05060f; }
+.hovered { border: 2px solid white; box-shadow: 0 0 0 2px var(--sky); }
+.ghost-mark { width: 20px; height: 20px; border: 2px solid white; border-radius: 0; outline: 1.5px solid var(--sky); rotate: 45deg; }
+.dancing { border: 2px dashed white; background: var(--sky); }
 
 /* Four ticks, which leave the dot between them in view. */
 .crosshair {
@@ -37,11 +37,11 @@ canvas.over-dot { cursor: pointer; }
   background:
     linear-gradient(to right, var(--ticks)) center / 100% 2px no-repeat,
     linear-gradient(to bottom, var(--ticks)) center / 2px 100% no-repeat,
-    radial-gradient(transparent 7px, #05060fc0 8px);
+    radial-gradient(transparent 7px, rgb(var(--sky-rgb) / 0.753) 8px);
 }
 
 .welcome { inset: 28% 14% auto; color: var(--muted-foreground); text-align: center; text-wrap: balance; }
-.readout { top: 0.4rem; left: 0.4rem; margin-right: 0.4rem; padding: 0.15rem 0.5rem; border-radius: 6px; background: #05060fe0; font-variant-numeric: tabular-nums; }
+.readout { top: 0.4rem; left: 0.4rem; margin-right: 0.4rem; padding: 0.15rem 0.5rem; border-radius: 6px; background: rgb(var(--sky-rgb) / 0.878); font-variant-numeric: tabular-nums; }
 
 /* The zoom buttons sit in the legend's empty corner, where they hide no dots. */
 .key { position: relative; padding-bottom: 0.9rem; }

@@ -9,7 +9,7 @@
   background:
     radial-gradient(70% 60% at 78% 18%, #2a1a4a55, transparent),
     radial-gradient(70% 70% at 15% 90%, #0c2c4a66, transparent),
-    #05060f;
+    var(--sky);
 }
 
 canvas { position: absolute; inset: 0; width: 100%; height: calc(100% - var(--playback-strip)); }
@@ -17,14 +17,14 @@ canvas.aiming { cursor: crosshair; touch-action: none; }
 
 .clock, .caption { position: absolute; pointer-events: none; }
 .clock { top: 0.6rem; left: 1rem; width: 10.5rem; color: var(--muted-foreground); font-variant-numeric: tabular-nums; }
-.clock p { text-shadow: 0 0 2px #05060f, 0 0 4px #05060f, 0 0 6px #05060f; }
+.clock p { text-shadow: 0 0 2px var(--sky), 0 0 4px var(--sky), 0 0 6px var(--sky); }
 .clock strong { color: var(--foreground); }
 .track { height: 2px; margin-top: 0.3rem; background: var(--line); }
 .track div { height: 100%; background: var(--foreground); }
 .standing { padding-top: 0.2rem; font-size: 0.88rem; line-height: 1.2; white-space: nowrap; }
 .is-told { color: var(--foreground); }
 
-.caption { inset: auto 0 0; padding: 1.2rem 1rem 0.8rem; text-align: center; background: linear-gradient(transparent, #05060fcc); }
+.caption { inset: auto 0 0; padding: 1.2rem 1rem 0.8rem; text-align: center; background: linear-gradient(transparent, rgb(var(--sky-rgb) / 0.8)); }
 .caption p { color: var(--muted-foreground); text-wrap: balance; }
 .verdict { animation: rise 0.5s ease-out; }
 .verdict h2 { font: 1.5rem/1.3 var(--font-heading); }
