@@ -94,6 +94,8 @@ pub fn zoom_by(factor: F64) {
   follow(Motion { x: pivot.x, y: pivot.y, scale: factor }, nominal_size)
 }
 
+pub fn show_whole_map() { @zoom = Zoom() }
+
 // The crosshair, or the middle of the map if that's out of sight.
 fn focus_place() -> Vector {
   place = place_of(game.aim, @zoom)

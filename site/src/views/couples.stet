@@ -2,19 +2,11 @@
 import widgets/tabs
 import ../game
 import ../logbook
-import ../mapping
 import ../rules/couple { Couple }
 import ../rules/goals { Goal }
-import ../surveyor
+import ../switching
 
-fn choose(couple: Couple) {
-  if couple == game.couple { return }
-  surveyor.survey.stop()
-  game.set_couple(couple)
-  mapping.zoom_by(0.0)
-}
-
-fn goals_met(couple: Couple) -> Int {
+fn count_goals_met(couple: Couple) -> Int {
   throws = logbook.own_dots(couple)
   Goal.all.count(goal => goal.winner(throws) is not none)
 }
@@ -25,11 +17,11 @@ pub view CoupleTabs() {
     aria-label="Couples"
     items={Couple.all}
     selected={game.couple}
-    on.select={choose(value)}
+    on.select={switching.switch_to(value)}
   >
     view label(couple) {
       "{couple.title} "
-      <small class="muted">"{goals_met(couple)}/{Goal.all.size}"</small>
+      <small class="muted">"{count_goals_met(couple)}/{Goal.all.size}"</small>
     }
   </tabs.Tabs>
 }

@@ -1,5 +1,5 @@
 import test_tabs { css, role, wait }
-import ../helpers {
+import ./helpers {
   choose_couple, listed_throws, map_color, on_map, open_page, shown_aim, throw_and_skip, throw_at,
   throw_count, verdict, year_on_clock,
 }
