@@ -37,11 +37,11 @@ canvas.over-dot { cursor: pointer; }
   background:
     linear-gradient(to right, var(--ticks)) center / 100% 2px no-repeat,
     linear-gradient(to bottom, var(--ticks)) center / 2px 100% no-repeat,
-    radial-gradient(transparent 7px, rgb(var(--sky-rgb) / 0.753) 8px);
+    radial-gradient(transparent 7px, rgb(var(--sky-rgb) / calc(192 / 255)) 8px);
 }
 
 .welcome { inset: 28% 14% auto; color: var(--muted-foreground); text-align: center; text-wrap: balance; }
-.readout { top: 0.4rem; left: 0.4rem; margin-right: 0.4rem; padding: 0.15rem 0.5rem; border-radius: 6px; background: rgb(var(--sky-rgb) / 0.878); font-variant-numeric: tabular-nums; }
+.readout { top: 0.4rem; left: 0.4rem; margin-right: 0.4rem; padding: 0.15rem 0.5rem; border-radius: 6px; background: rgb(var(--sky-rgb) / calc(224 / 255)); font-variant-numeric: tabular-nums; }
 
 /* The zoom buttons sit in the legend's empty corner, where they hide no dots. */
 .key { position: relative; padding-bottom: 0.9rem; }
