@@ -1,10 +1,24 @@
-import test_tabs { css, wait }
+import test_tabs { becomes_true, css, wait }
 import ./helpers {
-  goals_in_verdict, map, open_page, shown_aim, sky, throw_and_skip, throw_at, verdict,
-  year_on_clock,
+  click_and_skip, goals_in_verdict, goals_met, map, open_page, shown_aim, sky, standing,
+  throw_and_skip, throw_at, throw_count, verdict, year_on_clock,
 }
 
 with test_tabs
+
+test "the example in README.md runs as it's shown" {
+  set_time_limit(120s)
+  tab = open_page()
+  tab.click("Throw")
+  wait(12s)
+  expect verdict(tab)[1] == "Red escapes after 280 years. You and gold share an orbit of 5.9 AU."
+  expect goals_met(tab) == ["Steal the gold star"]
+  tab.type("Step", "0.1")
+  click_and_skip(tab, "Aim up")
+  expect shown_aim(tab) == ("-13.900", "2.500") and standing(tab) == "Parted in year 272"
+  tab.click("Survey")
+  expect becomes_true(10s, () => throw_count(tab) == "2,002 throws")
+}
 
 test "a throw plays out, and only then is its ending told" {
   tab = open_page()
