@@ -119,12 +119,12 @@ The buttons for pinning and nudging are always there, so that the sky keeps its 
 
 ### Links
 
-**Whoever opens a link with a ghost, and throws, sees the sender's two dances part in the same year.** A link has a couple, an aim and that couple's ghost. Opening it sets the couple and aim, pins the ghost in place of yours, and wins no goal. Your own ghost stays, though it may not be the sender's, if the link has none, has one at its own aim, or has a ghost or a throw that can't be read.
+**Whoever opens a link with a ghost, and throws, sees the same two dances as its sender, with the same parting.** A link has a couple, an aim and that couple's ghost. Opening it sets the couple and aim, pins the ghost in place of yours, and wins no goal. Your own ghost stays, though it may not be the sender's, if the link has none, has one at its own aim, or has a ghost or a throw that can't be read.
 
-If your map has no dot at the ghost's aim, the link adds one, as a survey of one throw. So that dot is counted, isn't yours, stays after Unpin, and goes with "Clear the surveys". The ghost is then taken out of the address, so that a reload can't undo what you do next. To pass the link on, use "Share this aim".
+If your map has no dot at the ghost's aim, the link adds one, as a survey of one throw. So that dot is counted, isn't yours, stays after Unpin, and goes with "Clear the surveys". Every link's ghost is taken out of the address once it's pinned, so that a reload can't undo what you do next. To pass the link on, use "Share this aim".
 
 - Proved: what's written into a link is read back exactly. A ghost is left out just when it's at the link's own aim, and none is ever read at that aim or from a link that has none. (rules/link.stet)
-- Proved: opening pins the ghost that was read, for the link's couple, and touches no other pin. It starts no film, erases no dot, and saves none as yours. It waits for the saved dots, and adds one just if it's missing. (sharing.stet, ghost.stet)
+- Proved: opening pins the ghost that was read, for the link's couple, and touches no other pin. It starts no film, erases no dot, and saves none as yours. It waits for the saved dots, and adds the ghost's dot just if that's missing. (sharing.stet, ghost.stet)
 - Only tested: that "Share this aim" writes what's on show, and all the rest of the way from the sender's page to a friend's.
 
 **On an upright phone, a link opens with the stars, its notice and all of Throw in view.** The page scrolls as far as that takes, after a reload too. Nothing covers Throw: the link's notice is held above it where needed, and a notice that nothing could be saved goes at the top. This is tested from 320 by 640 to 430 by 932.
